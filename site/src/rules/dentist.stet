@@ -1,0 +1,60 @@
+// How Dr. Plover chooses what to do next.
+import ./teeth { Pace, Tooth, Treatment }
+import ./tools { Tool }
+
+// `tooth` is a position in the mouth. With no tool, she makes do with her beak.
+pub data Procedure { tooth: Int, treatment: Treatment, tool: Tool? }
+
+spec fn has_tool_for(tooth: Tooth, in_reach: [Tool]) -> Bool {
+  tooth.needs is some(treatment) and in_reach.has(treatment.tool)
+}
+
+// Chooses among the teeth that still need work, and returns none when there aren't any.
+pub fn choose(teeth: [Tooth], in_reach: [Tool]) -> Procedure? {
+  claim (result is none) == teeth.all(tooth => tooth.is_sound())
+  claim if result is some(chosen) {
+    0 <= chosen.tooth < teeth.size and teeth[chosen.tooth].needs == some(chosen.treatment)
+  }
+
+  // She never uses the wrong tool, or one that she can't reach.
+  claim if result is some(chosen) and chosen.tool is some(tool) {
+    tool == chosen.treatment.tool and in_reach.has(tool)
+  }
+
+  // Her beak is the last resort.
+  claim if result is some(chosen) and chosen.tool is none {
+    every tooth in teeth { not has_tool_for(tooth, in_reach) }
+  }
+
+  var best: Procedure? = none, best_priority = -1
+  for position, tooth in teeth {
+    invariant (best is none) == teeth[..position].all(seen => seen.is_sound())
+    invariant (best is none) == (best_priority < 0)
+    invariant (best?.tool is none) == (best_priority < 100)
+    invariant best_priority >= 100
+      or not teeth[..position].any(seen => has_tool_for(seen, in_reach))
+
+    treatment = tooth.needs else continue
+    has_tool = in_reach.has(treatment.tool)
+    rank = priority(treatment, has_tool, is_begun: tooth.progress > 0)
+    if rank > best_priority {
+      tool = if has_tool { some(treatment.tool) } else { none }
+      best = Procedure { tooth: position, treatment, tool }
+      best_priority = rank
+    }
+  }
+
+  best
+}
+
+// Having the tool counts most, then finishing what's begun, and then getting the worst over with.
+fn priority(treatment: Treatment, has_tool: Bool, is_begun: Bool) -> Int {
+  (if has_tool { 100 } else { 0 }) + (if is_begun { 10 } else { 0 }) + Int(treatment)
+}
+
+pub table pace(has_tool: Bool, has_light: Bool) -> Pace {
+  true  | true  => 4
+  true  | false => 3
+  false | true  => 2
+  false | false => 1
+}
