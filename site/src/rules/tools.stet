@@ -1,3 +1,5 @@
+import ./lash { Spot }
+
 // The dentist's instruments. When one is out of reach, it hangs on the wall at `x` and `y`.
 pub table Tool | label: Str    | x: Int | y: Int {
   brush        | "brush"       | 885    | 415
@@ -6,3 +8,7 @@ pub table Tool | label: Str    | x: Int | y: Int {
   filler       | "gold filler" | 800    | 190
   pliers       | "pliers"      | 592    | 285
 }
+
+pub const radius = 28
+
+pub fn Tool.spot(self) -> Spot { Spot(@x, @y, radius) }
