@@ -1,0 +1,56 @@
+// These play whole visits, to check that care is rewarded and that no cheap trick is.
+import ./room { Outcome }
+
+fn play(appointment: Appointment, seed: Int, should_let_go: fn(Visit) -> Bool) -> Visit {
+  var played = appointment.begin(seed)
+  while played.phase is not :over { _ = played.step(is_held: not should_let_go(played)) }
+  played
+}
+
+fn outcome_now(now: Visit) -> Outcome {
+  var imagined = copy now.room
+  imagined.strike(now.pent_up(), none)
+}
+
+fn is_clear(now: Visit) -> Bool {
+  outcome = outcome_now(now)
+  outcome.broken == []
+    and outcome.scattered == []
+    and not (outcome.spun_lamp and now.room.has_light)
+}
+
+// This only looks every fifth of a second, so it counts on no gap that a person would miss.
+fn has_later_chance(now: Visit) -> Bool {
+  var later = copy now
+  loop {
+    for _ in 0..20 { _ = later.step(is_held: true) }
+    if later.flinches > now.flinches { return false }
+    if is_clear(later) { return true }
+  }
+}
+
+// A careful patient lets go when the way is clear, if that helps or is the last chance.
+fn is_good_moment(now: Visit) -> Bool {
+  if now.discomfort < 2000 or not is_clear(now) { return false }
+  outcome = outcome_now(now)
+  outcome.fetched != [] or outcome.spun_lamp or not has_later_chance(now)
+}
+
+test "a careful patient breaks nothing, and makes par" {
+  appointment = each(Appointment.all)
+  played = play(appointment, each(0..6), is_good_moment)
+  expect played.room.broken == [] and played.bill().total <= appointment.par
+}
+
+test "never letting go costs more than twice par" {
+  appointment = each(Appointment.all)
+  expect play(appointment, 1, _ => false).bill().total > 2 * appointment.par
+}
+
+test "flinches too small to break anything cost more than par in tea" {
+  appointment = each(Appointment.all)
+  expect play(appointment, 1, now => now.discomfort >= 1300).flinches * 4 > appointment.par
+}
+
+expect [35, 36, 70, 71, 140, 141].map(total => Appointment.checkup.verdict(total))
+  == [:model, :brave, :brave, :handful, :handful, :disaster]
