@@ -5,6 +5,7 @@
 :root {
   --font-heading: Georgia, "Liberation Serif", serif;
   --ink: #35212b;
+  --paper: #fff8e8;
 }
 
 canvas {

@@ -1,0 +1,59 @@
+.controls {
+  display: grid;
+  grid-template-columns: 1fr 1fr;
+  gap: 0.75rem 1.5rem;
+  align-items: center;
+}
+
+.hold-area {
+  cursor: pointer;
+  touch-action: none;
+  user-select: none;
+  -webkit-user-select: none;
+  -webkit-touch-callout: none;
+  -webkit-tap-highlight-color: transparent;
+}
+
+#hold {
+  width: 100%;
+  height: 3.5rem;
+  border: 3px solid var(--ink);
+  border-radius: 1rem;
+  box-shadow: 0 5px 0 var(--ink);
+  font: bold 1.35rem var(--font-heading);
+  touch-action: none;
+  transition: translate 60ms, box-shadow 60ms;
+}
+
+#hold.held {
+  translate: 0 4px;
+  box-shadow: 0 1px 0 var(--ink);
+}
+
+.discomfort span {
+  display: flex;
+  justify-content: space-between;
+  font-variant-numeric: tabular-nums;
+}
+
+progress {
+  --fill: #e9a23b;
+  appearance: none;
+  width: 100%;
+  height: 1.25rem;
+  overflow: hidden;
+  border: 3px solid var(--ink);
+  border-radius: 1rem;
+  background: var(--paper);
+}
+
+progress.dire { --fill: #d23b34 }
+progress::-webkit-progress-bar { background: none }
+progress::-webkit-progress-value { background: var(--fill); transition: none }
+progress::-moz-progress-bar { background: var(--fill) }
+
+@media (width < 36rem) {
+  .controls { grid-template-columns: 1fr }
+  .discomfort { order: -1 }
+  #hold { height: 5rem }
+}

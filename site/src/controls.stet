@@ -1,0 +1,57 @@
+// The one button, and the other ways to press it.
+import ./game
+
+pub view Controls() {
+  <div class="controls">
+    <HoldArea>
+      <button
+        id="hold"
+        class="primary"
+        class.held={game.is_held}
+        on.keydown.enter={press_key(event)}
+      >
+        if game.is_paused {
+          "Paused. Hold to go on"
+        } else if game.is_held {
+          "Let go to flinch"
+        } else {
+          "Hold still"
+        }
+      </button>
+    </HoldArea>
+    <label class="discomfort">
+      <span>"Discomfort " <b>"{game.discomfort_percent}%"</b></span>
+      <progress
+        max="100"
+        value={game.discomfort_percent}
+        class.dire={game.discomfort_percent >= 75}
+      ></progress>
+    </label>
+  </div>
+}
+
+// Pressing anywhere in this counts as holding the button.
+pub view HoldArea(children: view()) {
+  <div
+    class="hold-area"
+    on.pointerdown={if event.button == 0 { game.hold(:pointer(event.id)) }}
+    // With this handler, the element still hears the pointer after it has slid off.
+    on.pointermove={}
+    on.pointerup={game.let_go(:pointer(event.id))}
+    on.pointercancel={game.interrupt()}
+    on.contextmenu.prevent={}
+  >
+    children()
+  </div>
+}
+
+pub fn press_key(event: KeyEvent) {
+  event.prevent_default()
+  if not event.repeat { game.hold(:key(event.key)) }
+}
+
+pub fn release_key(event: KeyEvent) {
+  // Some browsers would otherwise click whichever button has the focus.
+  if game.is_held { event.prevent_default() }
+  game.let_go(:key(event.key))
+}

@@ -1,0 +1,73 @@
+import test_tabs { BrowserTab, css, open_blank_tab, open_tab, wait }
+
+with test_tabs
+
+fn discomfort(tab: BrowserTab) -> Int {
+  tab.texts(css(".discomfort b"))[0].replace("%", "").to_int() else panic("not a percentage")
+}
+
+test "discomfort builds while Space is held, and goes when it's let go" {
+  tab = open_tab("/")
+  wait(1s)
+  expect discomfort(tab) == 0
+  tab.key_down("space")
+  wait(1050ms)
+
+  // That's 35 ticks of leaning in, at 0.1% each, and about 69 of scaling, at 0.16%.
+  expect discomfort(tab) == 14 and tab.is_visible("Let go to flinch")
+  tab.key_up("space")
+  wait(50ms)
+  expect discomfort(tab) == 0 and tab.is_visible("Hold still")
+}
+
+test "the button and the picture can be held, even if the pointer slides off" {
+  tab = open_tab("/")
+  tab.hover(css(each("#hold", "canvas")))
+  tab.pointer_down()
+  tab.hover(css("h1"))
+  wait(500ms)
+  expect discomfort(tab) > 0
+  tab.pointer_up()
+  wait(50ms)
+  expect discomfort(tab) == 0
+}
+
+test "with two keys down, he holds still until both are up" {
+  tab = open_tab("/")
+  tab.focus("Hold still")
+  tab.key_down("enter")
+  tab.key_down("space")
+  wait(500ms)
+  tab.key_up("space")
+  wait(500ms)
+  expect discomfort(tab) > 10
+  tab.key_up("enter")
+  wait(50ms)
+  expect discomfort(tab) == 0
+}
+
+test "leaving the tab pauses a hold, and the next press takes it up again" {
+  tab = open_tab("/")
+  tab.key_down("space")
+  wait(1s)
+  tab.hide()
+  before = discomfort(tab)
+  tab.show()
+  tab.key_up("space")
+  wait(2s)
+  expect discomfort(tab) == before and tab.is_visible("Paused. Hold to go on")
+  tab.key_down("space")
+  wait(200ms)
+  expect discomfort(tab) > before
+}
+
+test "a touch that's canceled pauses too" {
+  tab = open_blank_tab()
+  tab.add_touch_screen()
+  tab.visit("/")
+  tab.finger_down(css("#hold"), 20, 20)
+  wait(500ms)
+  tab.cancel_touch()
+  wait(200ms)
+  expect discomfort(tab) > 0 and tab.is_visible("Paused. Hold to go on")
+}

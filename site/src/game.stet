@@ -1,0 +1,54 @@
+// The visit in progress, the buttons that hold it still, and the clock that moves it on.
+import ./rules/appointments { Appointment }
+import ./rules/lash { unbearable }
+import ./rules/visit { ticks_per_second }
+import ./scene { Scene }
+
+// The manticore holds still for as long as any key or finger is down.
+pub type Grip = key(Text) | pointer(Int)
+
+const tick_ms = 1000.0 / F64(ticks_per_second)
+
+// After a stall, the game slows down rather than skipping ahead into an outburst.
+const longest_frame_ms = 100.0
+
+pub var scene = Scene(Appointment.checkup.begin(Random.below(1000)))
+pub var is_paused = false
+var grips = Set<Grip>()
+
+pub live is_held = @grips.size > 0
+pub live is_over = @scene.visit.phase is :over
+pub live discomfort_percent = @scene.visit.discomfort * 100 / unbearable
+
+pub fn hold(grip: Grip) {
+  _ = @grips.add(grip)
+  @is_paused = false
+}
+
+pub fn let_go(grip: Grip) { _ = @grips.swap_remove(grip) }
+
+// A hold that's cut off, as by another window, wasn't let go. So it waits for the next press.
+pub fn interrupt() {
+  if @is_held and @scene.visit.phase is :holding(_) { @is_paused = true }
+  @grips = Set()
+}
+
+task keep_time {
+  var last_frame = await Window.next_frame(), owed_ms = 0.0
+  loop {
+    now = await Window.next_frame()
+    if not @is_paused { owed_ms += min(now - last_frame, longest_frame_ms) }
+    last_frame = now
+    while owed_ms >= tick_ms {
+      owed_ms -= tick_ms
+      _ = @scene.step(@is_held)
+    }
+  }
+}
+
+task watch_for_interruptions {
+  loop {
+    await Window.wait_for(["blur", "visibilitychange"])
+    interrupt()
+  }
+}
