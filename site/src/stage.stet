@@ -2,6 +2,8 @@
 import browser
 import ./art/backdrop
 import ./art/pen { Pen }
+import ./art/picture
+import ./game
 
 pub view Stage() {
   <canvas role="img" aria-label="The dentist's surgery" on.mount={await animate(element)}></canvas>
@@ -11,9 +13,9 @@ fn animate(canvas: HTMLCanvasElement) {
   context = canvas.get_context("2d") else return
   pen = Pen { context }
   loop {
-    now = await Window.next_frame()
+    _ = await Window.next_frame()
     fit_to_screen(canvas)
-    pen.at(0, 0, scale: F64(canvas.width) / backdrop.width, () => backdrop.draw(pen, now / 1000.0))
+    pen.at(0, 0, scale: F64(canvas.width) / backdrop.width, () => picture.draw(pen, game.scene))
   }
 }
 
