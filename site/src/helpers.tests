@@ -1,4 +1,20 @@
-import test_tabs { BrowserTab, css }
+import test_tabs { BrowserTab, css, open_tab, wait }
+
+// Fewer frames make a long test quicker, and the game still runs at its full speed.
+pub fn open_game() -> BrowserTab {
+  tab = open_tab("/")
+  tab.set_frame_rate(12)
+  tab
+}
+
+// Holds from the start of the checkup until an outburst, just as the tail passes the five jars.
+pub fn burst_at_the_jars(tab: BrowserTab) {
+  wait(600ms)
+  tab.key_down("space")
+  wait(6700ms)
+  tab.key_up("space")
+  wait(1500ms)
+}
 
 // The color at a point of the 1200 by 720 room, such as "#ffffff".
 pub fn color_in_room(tab: BrowserTab, x: Int, y: Int) -> Text {

@@ -1,5 +1,5 @@
 import test_tabs { open_tab, wait }
-import ./helpers { color_in_room }
+import ./helpers { burst_at_the_jars, color_in_room, open_game }
 
 with test_tabs
 
@@ -15,4 +15,15 @@ test "each tooth is drawn with its own ailment" {
   (sound, tartar, stain, cavity) = ("#ffffff", "#7f8f3a", "#e2be4a", "#3b2a26")
   expect [160, 198, 238, 276].map(x => color_in_room(tab, x, 452)) == [sound, tartar, sound, stain]
   expect [166, 200, 236, 270].map(x => color_in_room(tab, x, 520)) == [sound, sound, cavity, sound]
+}
+
+test "a flinch takes the jars off the shelf, and leaves a mended tooth white" {
+  tab = open_game()
+  wait(100ms)
+  (mouthwash, teapot) = ("#f277a8", "#ee9fae")
+  expect color_in_room(tab, 883, 300) == mouthwash
+  burst_at_the_jars(tab)
+  expect color_in_room(tab, 880, 300) == "#c6dfcc"
+  expect color_in_room(tab, 990, 492) == teapot
+  expect color_in_room(tab, 198, 452) == "#ffffff"
 }

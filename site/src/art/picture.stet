@@ -4,9 +4,11 @@ import ./backdrop
 import ./body
 import ./head
 import ./pen { Pen }
+import ./wreckage
 
 pub fn draw(pen: Pen, scene: Scene) {
   backdrop.draw(pen, scene.now())
+  wreckage.draw(pen, scene)
   body.draw_chair(pen)
   body.draw(pen, scene)
   head.draw(pen, scene)
