@@ -30,27 +30,24 @@
   box-shadow: 0 1px 0 var(--ink);
 }
 
-.discomfort span {
+.discomfort p {
+  margin: 0 0 0.25rem;
+  font-size: 1rem;
   display: flex;
   justify-content: space-between;
   font-variant-numeric: tabular-nums;
 }
 
-progress {
-  --fill: #e9a23b;
-  appearance: none;
-  width: 100%;
-  height: 1.25rem;
+.track {
+  height: 1.5rem;
   overflow: hidden;
   border: 3px solid var(--ink);
   border-radius: 1rem;
   background: var(--paper);
 }
 
-progress.dire { --fill: #d23b34 }
-progress::-webkit-progress-bar { background: none }
-progress::-webkit-progress-value { background: var(--fill); transition: none }
-progress::-moz-progress-bar { background: var(--fill) }
+.track div { height: 100%; background: #e9a23b }
+.track .dire { background: #d23b34 }
 
 @media (width < 36rem) {
   .controls { grid-template-columns: 1fr }

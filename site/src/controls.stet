@@ -1,5 +1,6 @@
 // The one button, and the other ways to press it.
 import ./game
+import ./words
 
 pub view Controls() {
   <div class="controls">
@@ -19,14 +20,26 @@ pub view Controls() {
         }
       </button>
     </HoldArea>
-    <label class="discomfort">
+    <Gauge/>
+  </div>
+}
+
+view Gauge() {
+  <div class="discomfort">
+    <p>
       <span>"Discomfort " <b>"{game.discomfort_percent}%"</b></span>
-      <progress
-        max="100"
-        value={game.discomfort_percent}
+      if game.forecast is some(outcome) {
+        <strong id="forecast" class={if outcome.is_harmful() { "danger" } else { "success" }}>
+          {words.forecast(outcome)}
+        </strong>
+      }
+    </p>
+    <div class="track" role="meter" aria-label="Discomfort" aria-valuenow={game.discomfort_percent}>
+      <div
         class.dire={game.discomfort_percent >= 75}
-      ></progress>
-    </label>
+        style.width="{game.discomfort_percent}%"
+      ></div>
+    </div>
   </div>
 }
 

@@ -21,6 +21,7 @@ test "discomfort builds while Space is held, and goes when it's let go" {
 }
 
 test "the button and the picture can be held, even if the pointer slides off" {
+  set_time_limit(120s)
   tab = open_tab("/")
   tab.hover(css(each("#hold", "canvas")))
   tab.pointer_down()

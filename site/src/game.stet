@@ -18,6 +18,7 @@ var grips = Set<Grip>()
 
 pub live is_held = @grips.size > 0
 pub live is_over = @scene.visit.phase is :over
+pub live forecast = @scene.visit.forecast()
 pub live discomfort_percent = @scene.visit.discomfort * 100 / unbearable
 
 pub fn hold(grip: Grip) {

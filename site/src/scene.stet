@@ -10,6 +10,7 @@ pub type Cue =
   | flinched
   | pinched
   | lamp_spun
+  | tools_scattered
   | ended
   | broke(Object)
   | moved(Tool)
@@ -57,7 +58,8 @@ fn cues_of(event: Event) -> List<Cue> {
       var cues: List<Cue> = [:flinched]
       for object in outcome.broken { cues.push(:broke(object)) }
       for tool in outcome.fetched + outcome.scattered { cues.push(:moved(tool)) }
-      if outcome.spun_lamp { cues.push(:lamp_spun) }
+      if outcome.scattered != [] { cues.push(:tools_scattered) }
+      if outcome.lamp != :untouched { cues.push(:lamp_spun) }
       cues
     }
   }

@@ -12,10 +12,16 @@ pub view Stage() {
 fn animate(canvas: HTMLCanvasElement) {
   context = canvas.get_context("2d") else return
   pen = Pen { context }
+  may_shake = not Window.matches_media("(prefers-reduced-motion: reduce)")
   loop {
     _ = await Window.next_frame()
     fit_to_screen(canvas)
-    pen.at(0, 0, scale: F64(canvas.width) / backdrop.width, () => picture.draw(pen, game.scene))
+    pen.at(
+      0,
+      0,
+      scale: F64(canvas.width) / backdrop.width,
+      () => picture.draw(pen, game.scene, may_shake),
+    )
   }
 }
 

@@ -1,4 +1,4 @@
-import test_tabs { open_tab, wait }
+import test_tabs { becomes_true, css, open_tab, wait }
 import ./helpers { burst_at_the_jars, color_in_room, open_game }
 
 with test_tabs
@@ -26,4 +26,26 @@ test "a flinch takes the jars off the shelf, and leaves a mended tooth white" {
   expect color_in_room(tab, 880, 300) == "#c6dfcc"
   expect color_in_room(tab, 990, 492) == teapot
   expect color_in_room(tab, 198, 452) == "#ffffff"
+}
+
+test "a tool is on the wall only while it's out of reach" {
+  tab = open_game()
+  wait(100ms)
+  peg = "#fff8e8"
+  expect color_in_room(tab, 999, 358) == peg  // The drill starts there.
+  expect color_in_room(tab, 899, 401) != peg
+  burst_at_the_jars(tab)
+  expect color_in_room(tab, 899, 401) == peg  // The outburst made her throw the brush.
+}
+
+test "letting go when the page says so does fetch the drill" {
+  set_time_limit(120s)
+  tab = open_game()
+  wait(1s)
+  tab.key_down("space")
+  expect becomes_true(6s, () => tab.texts(css("#forecast")) == ["Fetch the drill!"])
+  expect color_in_room(tab, 1019, 372) == "#23805a"  // It has a green ring round it.
+  tab.key_up("space")
+  wait(2s)  // Its label lingers over the spot for a while.
+  expect color_in_room(tab, 999, 358) == "#c6dfcc" and tab.count(css("#forecast")) == 0
 }

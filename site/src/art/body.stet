@@ -14,7 +14,7 @@ pub fn draw_chair(pen: Pen) {
   pen.box(432, 600, 76, 70, steel)
   pen.box(422, 636, 96, 12, brass)
   pen.shape("M350 692 q6 -30 60 -30 h120 q54 0 60 30 Z", steel)
-  pen.tube("M130 500 L270 612 H650 L772 650", brass, 8)
+  pen.tube("M150 480 L280 612 H650 L772 650", brass, 8)
   pen.tube("M120 460 L276 588 H650 L770 626", leather, 36)
   pen.line("M290 596 H648 L760 631", color: "#284f6b")
 }
@@ -25,7 +25,7 @@ pub fn draw(pen: Pen, scene: Scene) {
   pen.at(618, 556, turn: -0.16 - 0.5 * kick, () => draw_leg(pen, dark_fur))
   pen.shape("M280 480 Q470 {462.0 + breath} 610 496 Q676 520 640 582 H290 Z", fur)
   pen.shape("M340 484 Q470 {470.0 + breath} 570 500 Q500 548 340 530 Z", pale_fur, outlined: false)
-  pen.at(596, 576, turn: 0.08 - 0.3 * kick, () => draw_leg(pen, fur))
+  pen.at(596, 580, turn: 0.08 - 0.3 * kick, () => draw_leg(pen, fur))
   pen.at(500, 562, turn: 0.25 * scene.visit.strain() + 0.4 * kick, () => draw_wing(pen))
   draw_arm(pen, claws: 5.0 + 17.0 * scene.visit.strain())
 }
@@ -76,7 +76,7 @@ pub fn draw_tail(pen: Pen, scene: Scene) {
     pen.at(length, 0, () => draw_spikes(pen, 34.0 + 14.0 * bristle))
   })
 
-  pen.circle(tail_root.x - 2.0, tail_root.y + 3.0, 15, fur, outlined: false)
+  pen.circle(tail_root.x, tail_root.y, 12.5, fur, outlined: false)
 }
 
 fn draw_spikes(pen: Pen, length: F64) {

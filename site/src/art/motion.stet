@@ -17,6 +17,10 @@ pub fn Point.along(self, angle: F64, distance: F64) -> Point {
   @plus(angle.cos() * distance, angle.sin() * distance)
 }
 
+pub fn Point.angle_to(self, other: Point) -> F64 { (other.y - @y).atan2(other.x - @x) }
+
+pub fn Point.distance_to(self, other: Point) -> F64 { (other.x - @x).hypot(other.y - @y) }
+
 // The point as it's written in a path.
 pub fn Point.xy(self) -> Text { "{@x.to_fixed(1)} {@y.to_fixed(1)}" }
 

@@ -67,6 +67,15 @@ pub fn Pen.tube(self, path: Str, color: Str, width: F64) {
   @line(path, color: color, width: width)
 }
 
+// Fills a path with light that fades away to the right. `rgb` is three numbers, such as "255 0 0".
+pub fn Pen.glow(self, path: Str, rgb: Str, length: F64) {
+  fading = @context.create_linear_gradient(0, 0, length, 0)
+  fading.add_color_stop(0, "rgb({rgb} / 0.6)")
+  fading.add_color_stop(1, "rgb({rgb} / 0)")
+  @context.fill_style = fading
+  @context.fill(Path2D(path))
+}
+
 // Writes text with its middle at the given point.
 pub fn Pen.write(self, text: Str, x: F64, y: F64, size: F64, color: Str = ink, halo: Str? = none) {
   @set_font(size)
@@ -77,11 +86,6 @@ pub fn Pen.write(self, text: Str, x: F64, y: F64, size: F64, color: Str = ink, h
 
   @context.fill_style = color
   @context.fill_text(text, x, y)
-}
-
-pub fn Pen.text_width(self, text: Str, size: F64) -> F64 {
-  @set_font(size)
-  @context.measure_text(text).width
 }
 
 // Draws with the origin moved to the given point. `turn` is in radians, clockwise.

@@ -1,16 +1,34 @@
 // The whole picture, from the back to the front.
 import ../scene { Scene }
+import ./aim
 import ./backdrop
 import ./body
+import ./equipment
 import ./head
+import ./motion { shudder }
 import ./pen { Pen }
+import ./plover
 import ./wreckage
 
-pub fn draw(pen: Pen, scene: Scene) {
+// A flinch shakes the room, unless the person has asked for less motion.
+pub fn draw(pen: Pen, scene: Scene, may_shake: Bool) {
+  force = if may_shake { scene.last_flinch?.lash.force else 0 } else { 0 }
+  shake = F64(force) / 1000.0 * shudder(scene.since(:flinched), 50, 8)
+  pen.at(shake, 0.4 * shake, () => draw_layers(pen, scene))
+}
+
+fn draw_layers(pen: Pen, scene: Scene) {
   backdrop.draw(pen, scene.now())
+  aim.draw_wedge(pen, scene)
   wreckage.draw(pen, scene)
+  equipment.draw_lamp(pen, scene)
+  equipment.draw_tools(pen, scene)
   body.draw_chair(pen)
+  plover.draw_teacups(pen, scene.visit.flinches)
   body.draw(pen, scene)
   head.draw(pen, scene)
+  plover.draw(pen, scene)
+  equipment.draw_light(pen, scene)
   body.draw_tail(pen, scene)
+  aim.draw_marks(pen, scene)
 }

@@ -1,5 +1,4 @@
 // These play whole visits, to check that care is rewarded and that no cheap trick is.
-import ./room { Outcome }
 
 fn play(appointment: Appointment, seed: Int, should_let_go: fn(Visit) -> Bool) -> Visit {
   var played = appointment.begin(seed)
@@ -7,17 +6,7 @@ fn play(appointment: Appointment, seed: Int, should_let_go: fn(Visit) -> Bool) -
   played
 }
 
-fn outcome_now(now: Visit) -> Outcome {
-  var imagined = copy now.room
-  imagined.strike(now.pent_up(), none)
-}
-
-fn is_clear(now: Visit) -> Bool {
-  outcome = outcome_now(now)
-  outcome.broken == []
-    and outcome.scattered == []
-    and not (outcome.spun_lamp and now.room.has_light)
-}
+fn is_clear(now: Visit) -> Bool { now.forecast()?.is_harmful() == false }
 
 // This only looks every fifth of a second, so it counts on no gap that a person would miss.
 fn has_later_chance(now: Visit) -> Bool {
@@ -32,8 +21,7 @@ fn has_later_chance(now: Visit) -> Bool {
 // A careful patient lets go when the way is clear, if that helps or is the last chance.
 fn is_good_moment(now: Visit) -> Bool {
   if now.discomfort < 2000 or not is_clear(now) { return false }
-  outcome = outcome_now(now)
-  outcome.fetched != [] or outcome.spun_lamp or not has_later_chance(now)
+  now.forecast()?.is_helpful() == true or not has_later_chance(now)
 }
 
 test "a careful patient breaks nothing, and makes par" {

@@ -1,6 +1,6 @@
 import ./lash { Spot }
 
-// Everything that can break. Prices are in crowns, and each object counts as a circle.
+// Everything that can break. Prices are in pounds, and each object counts as a circle.
 pub table Object | label: Str                   | price: Int | x: Int | y: Int | radius: Int {
   spittoon       | "China spittoon"             | 12         | 868    | 578    | 30
   fern           | "Potted fern"                | 18         | 1010   | 640    | 32

@@ -11,13 +11,19 @@ pub table Fixture | x: Int | y: Int | radius: Int {
 
 pub fn Fixture.spot(self) -> Spot { Spot(@x, @y, @radius) }
 
+pub type LampTurn = untouched | spun_away | spun_back
+
 // What one lash did.
 pub data Outcome {
-  broken: List<Object>,
-  fetched: List<Tool>,
-  scattered: List<Tool>,
-  spun_lamp: Bool,
+  broken: List<Object> = [],
+  fetched: List<Tool> = [],
+  scattered: List<Tool> = [],
+  lamp: LampTurn = :untouched,
 }
+
+pub fn Outcome.is_harmful(self) -> Bool { @broken != [] or @scattered != [] or @lamp == :spun_away }
+
+pub fn Outcome.is_helpful(self) -> Bool { @fetched != [] or @lamp == :spun_back }
 
 // `objects` is all that the room began with. `broken` has those that broke, in that order.
 pub type Room {
@@ -66,8 +72,11 @@ pub fn Room.strike(edit self, lash: Lash, in_use: Tool?) -> Outcome {
   @in_reach.retain(tool => not scattered.has(tool))
   @in_reach.extend(fetched)
 
-  spun_lamp = lash.hits(Fixture.lamp.spot())
-  if spun_lamp { @has_light = not @has_light }
+  var lamp = LampTurn.untouched
+  if lash.hits(Fixture.lamp.spot()) {
+    lamp = if @has_light { :spun_away } else { :spun_back }
+    @has_light = not @has_light
+  }
 
-  Outcome { broken, fetched, scattered, spun_lamp }
+  Outcome { broken, fetched, scattered, lamp }
 }

@@ -35,8 +35,10 @@ test "only an outburst makes the dentist throw her tool" {
 
 test "the lamp spins away, and a second hit spins it back" {
   var room = full_room()
-  expect room.strike(Lash { bearing: 1040, force: 6000 }, none).spun_lamp and not room.has_light
-  expect room.strike(Lash { bearing: 1040, force: 6000 }, none).spun_lamp and room.has_light
+  expect room.strike(Lash { bearing: 1040, force: 6000 }, none).lamp == :spun_away
+    and not room.has_light
+  expect room.strike(Lash { bearing: 1040, force: 6000 }, none).lamp == :spun_back
+    and room.has_light
 }
 
 test "every object can be broken" {
@@ -49,5 +51,5 @@ test "every tool can be fetched without harm, even in the fullest room" {
   var room = Room(Object.all, [], has_light: true)
   force = if tool.spot().distance < 300 { 3000 } else { 6000 }
   outcome = room.strike(Lash { bearing: tool.spot().bearing, force }, none)
-  expect outcome.fetched.has(tool) and outcome.broken == [] and not outcome.spun_lamp
+  expect outcome.fetched.has(tool) and outcome.broken == [] and outcome.lamp == :untouched
 }

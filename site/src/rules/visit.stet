@@ -43,6 +43,13 @@ pub fn Visit.procedure(self) -> Procedure? { dentist.choose(@teeth, @room.in_rea
 // The flinch that letting go now would let out.
 pub fn Visit.pent_up(self) -> Lash { Lash { bearing: @tail.bearing(), force: @discomfort } }
 
+// What letting go now would do, or none if he isn't holding still.
+pub fn Visit.forecast(self) -> Outcome? {
+  if @phase is not :holding(_) { return none }
+  var imagined = copy @room
+  imagined.strike(@pent_up(), in_use: @procedure()?.tool)
+}
+
 pub fn Visit.bill(self) -> Bill { Bill(@room, @flinches) }
 
 // The discomfort, from 0 to 1.
@@ -79,9 +86,11 @@ pub fn Visit.step(edit self, is_held: Bool) -> Event? {
     @discomfort > old @discomfort
   }
 
-  // Letting go lets out just the flinch that was pent up.
+  // Letting go lets out just the flinch that was pent up, which does just what was forecast.
   claim if not is_held and old @phase is :holding(_) {
-    result is some(:flinched(lash, _)) and lash == old @pent_up()
+    result is some(:flinched(lash, outcome))
+      and lash == old @pent_up()
+      and some(outcome) == old @forecast()
   }
 
   // What's broken stays broken, and so stays on the bill.

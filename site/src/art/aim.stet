@@ -1,0 +1,126 @@
+// What letting go would do, and what the last flinch did.
+import math { tau }
+import ../rules/lash { Lash }
+import ../rules/room { Fixture, Outcome }
+import ../rules/tools
+import ../scene { Scene }
+import ./motion { Point, angle_of, ease_out, tail_root }
+import ./pen { Pen, cream, green, ink, red }
+
+// One thing in a lash's way.
+data Mark { center: Point, radius: Int, label: Text, color: Text }
+
+fn marks_for(outcome: Outcome) -> List<Mark> {
+  var marks = outcome.broken.map(object => Mark {
+    center: Point(object.x, object.y),
+    radius: object.radius,
+    label: "£{object.price}",
+    color: red,
+  })
+
+  for tool in outcome.fetched {
+    marks.push(Mark {
+      center: Point(tool.x, tool.y),
+      radius: tools.radius,
+      label: tool.label,
+      color: green,
+    })
+  }
+
+  if outcome.scattered != [] { marks.push(fixture_mark(:tray, "tools!", red)) }
+  match outcome.lamp {
+    :spun_away => marks.push(fixture_mark(:lamp, "lamp!", red))
+    :spun_back => marks.push(fixture_mark(:lamp, "lamp", green))
+    :untouched => {}
+  }
+
+  marks
+}
+
+fn fixture_mark(fixture: Fixture, label: Str, color: Str) -> Mark {
+  Mark { center: Point(fixture.x, fixture.y), radius: fixture.radius, label, color }
+}
+
+fn wedge(lash: Lash) -> Text {
+  reach = F64(lash.reach())
+  from = tail_root.along(angle_of(lash.bearing + lash.spread()), reach)
+  to = tail_root.along(angle_of(lash.bearing - lash.spread()), reach)
+  "M{tail_root.xy()} L{from.xy()} A{reach} {reach} 0 0 1 {to.xy()} Z"
+}
+
+// This goes behind the objects, so that it doesn't hide what it's pointing at.
+pub fn draw_wedge(pen: Pen, scene: Scene) {
+  if scene.visit.forecast() is some(outcome) {
+    (fill, edge) = if outcome.is_harmful() {
+      ("rgb(226 60 50 / 0.35)", red)
+    } else {
+      ("rgb(255 255 255 / 0.6)", green)
+    }
+
+    path = wedge(scene.visit.pent_up())
+    pen.shape(path, fill, outlined: false)
+    pen.dashes(path, edge)
+  } else if scene.last_flinch is some(flinch) {
+    fade = max(1.0 - scene.since(:flinched) / 0.5, 0.0)
+    pen.shape(wedge(flinch.lash), "rgb(255 250 220 / {0.9 * fade})", outlined: false)
+  }
+}
+
+pub fn draw_marks(pen: Pen, scene: Scene) {
+  if scene.last_flinch is some(flinch) {
+    draw_aftermath(pen, flinch.outcome, scene.since(:flinched))
+  }
+
+  outcome = scene.visit.forecast() else return
+  marks = marks_for(outcome)
+  for mark in marks {
+    radius = F64(mark.radius) + 6.0
+    pen.line(
+      "M{mark.center.plus(0, -radius).xy()} a{radius} {radius} 0 1 0 0.1 0",
+      color: mark.color,
+      width: 4,
+    )
+  }
+
+  for mark in marks {
+    pen.write(
+      mark.label,
+      mark.center.x,
+      mark.center.y - F64(mark.radius) - 14.0,
+      26,
+      color: cream,
+      halo: mark.color,
+    )
+  }
+
+  if scene.visit.is_pinch_near() { draw_pinch_warning(pen, scene.now()) }
+}
+
+// The labels float up from what was hit, and fade.
+fn draw_aftermath(pen: Pen, outcome: Outcome, time: F64) {
+  if time > 1.4 { return }
+  for index, mark in marks_for(outcome) {
+    rise = (20.0 + 28.0 * F64(index % 2)) * ease_out(time, 0.8)
+    pen.at(mark.center.x, mark.center.y - rise, opacity: (1.4 - time) / 0.4, () => {
+      pen.write(mark.label, 0, 0, 36, color: mark.color, halo: cream)
+    })
+  }
+}
+
+// It's by the root of the tail, since that's where the player is looking.
+fn draw_pinch_warning(pen: Pen, now: F64) {
+  corners = List.filled_by(
+    24,
+    i => Point(0, 0).along(F64(i) * tau / 24.0, if i % 2 == 0 { 58.0 } else { 44.0 }).xy(),
+  )
+  pen.at(
+    tail_root.x - 72.0,
+    tail_root.y + 34.0,
+    turn: -0.15,
+    scale: 1.0 + 0.06 * (now * 16.0).sin(),
+    () => {
+      pen.shape("M{corners.join(" L")} Z", "#ffe14d")
+      pen.write("Pinch!", 0, 1, 25, color: ink)
+    },
+  )
+}
