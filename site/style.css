@@ -8,8 +8,67 @@
   --paper: #fff8e8;
 }
 
+body {
+  background: #f3e4c6;
+  color: var(--ink);
+}
+
+/* The page is as wide as it can be while the picture and its button both fit in the window. */
+main {
+  max-width: max(56rem, (100dvh - 14rem) * 5 / 3 + 22.25rem);
+  margin: auto;
+  padding: 0.75rem 1rem 1rem;
+}
+
+main > header {
+  display: flex;
+  flex-wrap: wrap;
+  gap: 0.25rem 1rem;
+  align-items: center;
+  margin-bottom: 0.75rem;
+}
+
+h1 {
+  flex: 1;
+  font-size: clamp(1.15rem, 4.6vw, 1.9rem);
+  white-space: nowrap;
+}
+
+.surgery {
+  display: grid;
+  grid-template-columns: minmax(0, 1fr) 19rem;
+  gap: 1.25rem;
+  align-items: start;
+}
+
+.chair-side, aside {
+  display: grid;
+  grid-template-columns: minmax(0, 1fr);
+  gap: 0.75rem;
+}
+
+.paper, .stage {
+  border: 3px solid var(--ink);
+  border-radius: 1rem;
+  background: var(--paper);
+}
+
+.paper { padding: 0.75rem 1rem }
+.paper h2 { margin: 0 0 0.35rem; font-size: 1.2rem }
+.stage { overflow: hidden }
+
 canvas {
   display: block;
   width: 100%;
   aspect-ratio: 5 / 3;
+}
+
+@media (width < 52rem) {
+  main { padding-inline: 0.5rem }
+  .surgery { grid-template-columns: minmax(0, 1fr) }
+}
+
+/* On a phone that's held sideways, the whole picture still has to fit. */
+@media (height < 30rem) {
+  .chair-side { width: min(100%, 130dvh); margin-inline: auto }
 }

@@ -1,10 +1,23 @@
 import ./controls { Controls, HoldArea }
+import ./game
+import ./invoice { Invoice }
 import ./stage { Stage }
 
 view Page() {
-  <main on.keydown.space={controls.press_key(event)} on.keyup={controls.release_key(event)}>
+  <main
+    class="light"
+    on.keydown.space={controls.press_key(event)}
+    on.keyup={controls.release_key(event)}
+  >
     <header><h1>"The Manticore Holds Still"</h1></header>
-    <HoldArea><Stage/></HoldArea>
-    <Controls/>
+    <div class="surgery">
+      <div class="chair-side">
+        <HoldArea><Stage/></HoldArea>
+        <Controls/>
+      </div>
+      <aside>
+        <Invoice bill={game.bill} par={game.appointment.par} verdict={game.verdict}/>
+      </aside>
+    </div>
   </main>
 }

@@ -12,12 +12,15 @@ const tick_ms = 1000.0 / F64(ticks_per_second)
 // After a stall, the game slows down rather than skipping ahead into an outburst.
 const longest_frame_ms = 100.0
 
+pub var appointment = Appointment.checkup
 pub var scene = Scene(Appointment.checkup.begin(Random.below(1000)))
 pub var is_paused = false
 var grips = Set<Grip>()
 
 pub live is_held = @grips.size > 0
 pub live is_over = @scene.visit.phase is :over
+pub live bill = @scene.visit.bill()
+pub live verdict = if @is_over { some(@appointment.verdict(@bill.total)) } else { none }
 pub live forecast = @scene.visit.forecast()
 pub live discomfort_percent = @scene.visit.discomfort * 100 / unbearable
 

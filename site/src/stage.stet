@@ -6,7 +6,13 @@ import ./art/picture
 import ./game
 
 pub view Stage() {
-  <canvas role="img" aria-label="The dentist's surgery" on.mount={await animate(element)}></canvas>
+  <div class="stage">
+    <canvas
+      role="img"
+      aria-label="The dentist's surgery"
+      on.mount={await animate(element)}
+    ></canvas>
+  </div>
 }
 
 fn animate(canvas: HTMLCanvasElement) {
