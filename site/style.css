@@ -63,6 +63,23 @@ canvas {
   aspect-ratio: 5 / 3;
 }
 
+.remark {
+  display: grid;
+  place-items: center;
+  min-height: 2.75rem;
+  margin: 0;
+  padding: 0 0.75rem;
+  border-top: 3px solid var(--ink);
+  font: italic 1.05rem / 1.2 var(--font-heading);
+  text-align: center;
+}
+
+.remark b { color: #a03c22; font-style: normal }
+
+@media (width < 36rem) {
+  .remark { min-height: 4.5rem }
+}
+
 @media (width < 52rem) {
   main { padding-inline: 0.5rem }
   .surgery { grid-template-columns: minmax(0, 1fr) }

@@ -1,3 +1,4 @@
+import ./chart { Chart }
 import ./controls { Controls, HoldArea }
 import ./game
 import ./invoice { Invoice }
@@ -16,6 +17,13 @@ view Page() {
         <Controls/>
       </div>
       <aside>
+        if not game.is_over {
+          <Chart
+            mouth={game.scene.visit.teeth}
+            in_reach={game.scene.visit.room.in_reach}
+            procedure={game.procedure}
+          />
+        }
         <Invoice bill={game.bill} par={game.appointment.par} verdict={game.verdict}/>
       </aside>
     </div>

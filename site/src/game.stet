@@ -1,4 +1,5 @@
 // The visit in progress, the buttons that hold it still, and the clock that moves it on.
+import ./remarks
 import ./rules/appointments { Appointment }
 import ./rules/lash { unbearable }
 import ./rules/visit { ticks_per_second }
@@ -21,6 +22,8 @@ pub live is_held = @grips.size > 0
 pub live is_over = @scene.visit.phase is :over
 pub live bill = @scene.visit.bill()
 pub live verdict = if @is_over { some(@appointment.verdict(@bill.total)) } else { none }
+pub live procedure = @scene.visit.procedure()
+pub live remark = remarks.remark(@appointment, @scene)
 pub live forecast = @scene.visit.forecast()
 pub live discomfort_percent = @scene.visit.discomfort * 100 / unbearable
 

@@ -12,6 +12,7 @@ pub view Stage() {
       aria-label="The dentist's surgery"
       on.mount={await animate(element)}
     ></canvas>
+    <p class="remark" role="status"><span><b>"Dr. Plover: "</b>{game.remark}</span></p>
   </div>
 }
 

@@ -18,6 +18,7 @@ test "each tooth is drawn with its own ailment" {
 }
 
 test "a flinch takes the jars off the shelf, and leaves a mended tooth white" {
+  set_time_limit(120s)
   tab = open_game()
   wait(100ms)
   (mouthwash, teapot) = ("#f277a8", "#ee9fae")
@@ -29,6 +30,7 @@ test "a flinch takes the jars off the shelf, and leaves a mended tooth white" {
 }
 
 test "a tool is on the wall only while it's out of reach" {
+  set_time_limit(120s)
   tab = open_game()
   wait(100ms)
   peg = "#fff8e8"

@@ -1,5 +1,7 @@
 // How the page puts things into words.
+import ./rules/dentist { Procedure }
 import ./rules/room { Outcome }
+import ./rules/teeth { Treatment }
 
 pub fn money(amount: Int) -> Text { "£{amount.with_commas()}" }
 
@@ -16,4 +18,29 @@ pub fn forecast(outcome: Outcome) -> Text {
   }
 
   if outcome.lamp == :spun_back { "Spin the lamp back!" } else { "All clear" }
+}
+
+pub fn teeth_to_go(count: Int) -> Text {
+  if count == 0 { "Every tooth mended" } else { "{count.with_noun("tooth", "teeth")} to go" }
+}
+
+pub table ailment(treatment: Treatment) -> Str {
+  :polish     => "Stain"
+  :scale      => "Tartar"
+  :fill       => "Hole"
+  :straighten => "Crooked"
+  :drill      => "Decay"
+}
+
+table doing(treatment: Treatment) -> Str {
+  :polish     => "Polishing"
+  :scale      => "Scaling"
+  :fill       => "Filling"
+  :straighten => "Straightening"
+  :drill      => "Drilling"
+}
+
+pub fn procedure(chosen: Procedure) -> Text {
+  means = chosen.tool.map(tool => "with the {tool.label}") else "slowly, by beak"
+  "{doing(chosen.treatment)} {means}"
 }
