@@ -28,13 +28,20 @@ main > header {
   margin-bottom: 0.75rem;
 }
 
+h2 { font-family: var(--font-heading) }
+
 h1 {
   flex: 1;
+  margin: 0;
   font-size: clamp(1.15rem, 4.6vw, 1.9rem);
   white-space: nowrap;
 }
 
+[role=tablist] { margin: 0 }
+
 .surgery {
+  margin: 0;
+  padding: 0;
   display: grid;
   grid-template-columns: minmax(0, 1fr) 19rem;
   gap: 1.25rem;
@@ -54,7 +61,7 @@ h1 {
 }
 
 .paper { padding: 0.75rem 1rem }
-.paper h2 { margin: 0 0 0.35rem; font-size: 1.2rem }
+.paper h2 { margin: 0 0 0.35rem; font-size: 1.25rem }
 .stage { overflow: hidden }
 
 canvas {
@@ -76,7 +83,20 @@ canvas {
 
 .remark b { color: #a03c22; font-style: normal }
 
+.farewell { margin: 0.5rem 0; font-size: 1.5rem; text-align: center; text-wrap: balance }
+.next-steps { display: flex; gap: 0.5rem }
+
+.next-steps button {
+  flex: auto;
+  height: 3rem;
+  border: 3px solid var(--ink);
+  border-radius: 0.85rem;
+  font: bold 1.05rem var(--font-heading);
+}
+
 @media (width < 36rem) {
+  [role=tablist] { order: 1; width: 100% }
+  [role=tab] { flex: 1; flex-direction: column; gap: 0; height: auto }
   .remark { min-height: 4.5rem }
 }
 

@@ -59,6 +59,8 @@ pub view HoldArea(children: view()) {
 }
 
 pub fn press_key(event: KeyEvent) {
+  // Once the visit is over, a fresh press of Space goes back to pressing buttons.
+  if game.is_over and not event.repeat { return }
   event.prevent_default()
   if not event.repeat { game.hold(:key(event.key)) }
 }

@@ -1,7 +1,9 @@
 // The visit in progress, the buttons that hold it still, and the clock that moves it on.
+import storage
 import ./remarks
 import ./rules/appointments { Appointment }
 import ./rules/lash { unbearable }
+import ./rules/records { Records }
 import ./rules/visit { ticks_per_second }
 import ./scene { Scene }
 
@@ -18,14 +20,25 @@ pub var scene = Scene(Appointment.checkup.begin(Random.below(1000)))
 pub var is_paused = false
 var grips = Set<Grip>()
 
+live saved = storage.slot("records", Records {})
+
+pub live best_bills = @saved.value
 pub live is_held = @grips.size > 0
 pub live is_over = @scene.visit.phase is :over
+pub live is_under_way = not @is_over and (@scene.visit.flinches > 0 or @scene.visit.discomfort > 0)
 pub live bill = @scene.visit.bill()
 pub live verdict = if @is_over { some(@appointment.verdict(@bill.total)) } else { none }
 pub live procedure = @scene.visit.procedure()
 pub live remark = remarks.remark(@appointment, @scene)
 pub live forecast = @scene.visit.forecast()
 pub live discomfort_percent = @scene.visit.discomfort * 100 / unbearable
+
+pub fn begin(chosen: Appointment) {
+  @appointment = chosen
+  @scene = Scene(chosen.begin(Random.below(1000)))
+  @grips = Set()
+  @is_paused = false
+}
 
 pub fn hold(grip: Grip) {
   _ = @grips.add(grip)
@@ -40,6 +53,14 @@ pub fn interrupt() {
   @grips = Set()
 }
 
+fn tick() {
+  event = @scene.step(@is_held) else return
+  if event is :ended {
+    (finished, total) = (@appointment, @bill.total)
+    @saved.change(it => it.note(finished, total))
+  }
+}
+
 task keep_time {
   var last_frame = await Window.next_frame(), owed_ms = 0.0
   loop {
@@ -48,7 +69,7 @@ task keep_time {
     last_frame = now
     while owed_ms >= tick_ms {
       owed_ms -= tick_ms
-      _ = @scene.step(@is_held)
+      tick()
     }
   }
 }

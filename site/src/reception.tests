@@ -1,0 +1,51 @@
+import test_tabs { becomes_true, css, role, wait }
+import ./helpers { open_game }
+
+with test_tabs
+
+test "a whole visit ends with a smile, a bill that adds up, and a record that's kept" {
+  set_time_limit(5m)
+  tab = open_game()
+  tab.resize(600, 900)
+  tab.hover(css("#hold"))
+  tab.pointer_down()
+  expect becomes_true(40s, () => tab.is_visible("Your bill for the room"))
+  tab.pointer_up()
+
+  items = tab.texts(css(".invoice td:first-child"))
+  total = tab.texts(css(".invoice td:last-child"))
+    .sum(amount => amount.replace("£", "").to_int() else panic("not an amount"))
+  expect Set.of(items).size == items.size and tab.texts(css("#total")) == ["£{total}"]
+  expect items[0] == "Calming tea, 4 cups"
+  expect tab.is_visible("A perfect smile, in 4 flinches and {items.size - 1} breakages.")
+  expect total > 140 and tab.count(css(".stamp.disaster")) == 1
+
+  // The button went while it was held, which mustn't leave the next visit holding by itself.
+  tab.click("Next appointment")
+  wait(500ms)
+  expect tab.texts(css(".discomfort b, #remaining, #total")) == ["0%", "5 teeth to go", "£0"]
+  tab.reload()
+  expect tab.texts(css("[role=tab]:first-child .badge")) == ["best £{total}"]
+    and tab.count(css(".badge")) == 1
+}
+
+test "another appointment starts at once if this one hasn't begun" {
+  tab = open_game()
+  tab.click("The whole knight")
+  expect tab.is_visible("8 teeth to go") and tab.is_visible("A model patient keeps it to £90.")
+}
+
+test "leaving in the middle of a hold asks first, and staying costs nothing" {
+  tab = open_game()
+  tab.key_down("space")
+  wait(500ms)
+  tab.click("The toffee cart")
+  tab.key_up("space")
+  wait(500ms)
+  tab.click("Stay")
+  expect tab.is_visible("Paused. Hold to go on")
+  expect tab.texts(css("#remaining, #total")) == ["3 teeth to go", "£0"]
+  tab.click("The toffee cart")
+  tab.click("Leave")
+  expect tab.is_visible("5 teeth to go") and tab.is_visible("Hold still")
+}

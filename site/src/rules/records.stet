@@ -1,0 +1,20 @@
+// The smallest bill so far for each appointment.
+import json { Json }
+import ./appointments { Appointment }
+
+pub data Records { best: Map<Text, Int> = Map() }
+pub Records is Json
+
+pub fn Records.best_for(self, appointment: Appointment) -> Int? { @best.get(appointment.name) }
+
+pub fn Records.note(edit self, appointment: Appointment, total: Int) {
+  @best[appointment.name] = min(total, @best_for(appointment) else total)
+}
+
+test "each appointment keeps its own smallest bill" {
+  var kept = Records {}
+  for total in [50, 20, 90] { kept.note(:checkup, total) }
+  kept.note(:knight, 400)
+  expect Appointment.all.map(appointment => kept.best_for(appointment))
+    == [some(20), none, some(400)]
+}
