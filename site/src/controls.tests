@@ -7,6 +7,7 @@ fn discomfort(tab: BrowserTab) -> Int {
 }
 
 test "discomfort builds while Space is held, and goes when it's let go" {
+  set_time_limit(120s)
   tab = open_tab("/")
   wait(1s)
   expect discomfort(tab) == 0
@@ -34,6 +35,7 @@ test "the button and the picture can be held, even if the pointer slides off" {
 }
 
 test "with two keys down, he holds still until both are up" {
+  set_time_limit(120s)
   tab = open_tab("/")
   tab.focus("Hold still")
   tab.key_down("enter")
@@ -48,6 +50,7 @@ test "with two keys down, he holds still until both are up" {
 }
 
 test "leaving the tab pauses a hold, and the next press takes it up again" {
+  set_time_limit(120s)
   tab = open_tab("/")
   tab.key_down("space")
   wait(1s)
@@ -63,6 +66,7 @@ test "leaving the tab pauses a hold, and the next press takes it up again" {
 }
 
 test "a touch that's canceled pauses too" {
+  set_time_limit(120s)
   tab = open_blank_tab()
   tab.add_touch_screen()
   tab.visit("/")

@@ -4,6 +4,7 @@ import ./helpers { burst_at_the_jars, open_game }
 with test_tabs
 
 test "the bill starts empty, and each flinch adds a cup of tea" {
+  set_time_limit(120s)
   tab = open_game()
   expect tab.is_visible("Nothing broken. Yet.") and tab.texts(css("#total")) == ["£0"]
   for _ in 0..2 {

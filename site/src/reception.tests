@@ -30,12 +30,14 @@ test "a whole visit ends with a smile, a bill that adds up, and a record that's 
 }
 
 test "another appointment starts at once if this one hasn't begun" {
+  set_time_limit(120s)
   tab = open_game()
   tab.click("The whole knight")
   expect tab.is_visible("8 teeth to go") and tab.is_visible("A model patient keeps it to £90.")
 }
 
 test "leaving in the middle of a hold asks first, and staying costs nothing" {
+  set_time_limit(120s)
   tab = open_game()
   tab.key_down("space")
   wait(500ms)

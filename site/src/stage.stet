@@ -9,7 +9,7 @@ pub view Stage() {
   <div class="stage">
     <canvas
       role="img"
-      aria-label="The dentist's surgery"
+      aria-label="A manticore in a dentist's chair, with breakable things all round his tail"
       on.mount={await animate(element)}
     ></canvas>
     <p class="remark" role="status"><span><b>"Dr. Plover: "</b>{game.remark}</span></p>
@@ -20,24 +20,25 @@ fn animate(canvas: HTMLCanvasElement) {
   context = canvas.get_context("2d") else return
   pen = Pen { context }
   may_shake = not Window.matches_media("(prefers-reduced-motion: reduce)")
+  var painted_backdrop = backdrop.paint(canvas.width, canvas.height)
   loop {
     _ = await Window.next_frame()
-    fit_to_screen(canvas)
-    pen.at(
-      0,
-      0,
-      scale: F64(canvas.width) / backdrop.width,
-      () => picture.draw(pen, game.scene, may_shake),
-    )
+    if fit_to_screen(canvas) {
+      painted_backdrop = backdrop.paint(canvas.width, canvas.height)
+    }
+
+    scale = F64(canvas.width) / backdrop.width
+    pen.at(0, 0, scale: scale, () => picture.draw(pen, painted_backdrop, game.scene, may_shake))
   }
 }
 
-// Gives the canvas enough pixels to be sharp, in the room's own proportions.
-fn fit_to_screen(canvas: HTMLCanvasElement) {
-  wanted = F64(Window.size().0) * window.device_pixel_ratio
-  unit = (wanted / 5.0).to_int_clamped(120, 400)
-  if canvas.width != 5 * unit {
-    canvas.width = 5 * unit
-    canvas.height = 3 * unit
-  }
+// Gives the canvas enough pixels to be sharp, in the room's own proportions of 5 by 3. Returns
+// true if that changed its size.
+fn fit_to_screen(canvas: HTMLCanvasElement) -> Bool {
+  wanted = F64(canvas.client_width) * window.device_pixel_ratio
+  unit = (wanted / 5.0).ceil().to_int_clamped(60, 420)
+  if canvas.width == 5 * unit and canvas.height == 3 * unit { return false }
+  canvas.width = 5 * unit
+  canvas.height = 3 * unit
+  true
 }

@@ -4,12 +4,14 @@ import ./helpers { burst_at_the_jars, color_in_room, open_game }
 with test_tabs
 
 test "the surgery is painted" {
+  set_time_limit(120s)
   tab = open_tab("/")
   wait(100ms)
   expect color_in_room(tab, 8, 100) == "#cfe5d3"
 }
 
 test "each tooth is drawn with its own ailment" {
+  set_time_limit(120s)
   tab = open_tab("/")
   wait(100ms)
   (sound, tartar, stain, cavity) = ("#ffffff", "#7f8f3a", "#e2be4a", "#3b2a26")

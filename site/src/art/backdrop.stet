@@ -1,13 +1,27 @@
 // The parts of the surgery that no flinch can change.
+import browser
 import ./pen { Pen, brass, cream, dark_wood, wood }
 
 pub const width = 1200.0
 pub const height = 720.0
 
-pub fn draw(pen: Pen, now: F64) {
+// It's most of the picture's area, so it's painted once and then copied into each frame.
+pub fn paint(pixels_across: Int, pixels_down: Int) -> HTMLCanvasElement {
+  canvas = document.create_element("canvas")
+  canvas.width = pixels_across
+  canvas.height = pixels_down
+  if canvas.get_context("2d") is some(context) {
+    pen = Pen { context }
+    pen.at(0, 0, scale: F64(pixels_across) / width, () => draw(pen))
+  }
+
+  canvas
+}
+
+fn draw(pen: Pen) {
   draw_wall(pen)
   draw_floor(pen)
-  pen.at(140, 130, () => draw_window(pen, now))
+  pen.at(140, 130, () => draw_window(pen))
   draw_shelf(pen, 788, 330, 172)
   draw_shelf(pen, 894, 200, 200)
   draw_cabinet(pen)
@@ -41,11 +55,11 @@ fn draw_floor(pen: Pen) {
   }
 }
 
-fn draw_window(pen: Pen, now: F64) {
+fn draw_window(pen: Pen) {
   arch = "M-76 80 V-20 A76 76 0 0 1 76 -20 V80 Z"
   pen.shape(arch, "#a9daf0")
   pen.inside(arch, () => {
-    pen.at((now * 5.0 + 100.0) % 260.0 - 130.0, -34, () => {
+    pen.at(-24, -34, () => {
       pen.shape(
         "M-36 10 a13 13 0 0 1 6 -24 a20 20 0 0 1 38 -4 a15 15 0 1 1 14 28 Z",
         "white",

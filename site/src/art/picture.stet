@@ -1,4 +1,5 @@
 // The whole picture, from the back to the front.
+import browser
 import ../scene { Scene }
 import ./aim
 import ./backdrop
@@ -11,14 +12,16 @@ import ./plover
 import ./wreckage
 
 // A flinch shakes the room, unless the person has asked for less motion.
-pub fn draw(pen: Pen, scene: Scene, may_shake: Bool) {
+pub fn draw(pen: Pen, painted_backdrop: HTMLCanvasElement, scene: Scene, may_shake: Bool) {
   force = if may_shake { scene.last_flinch?.lash.force else 0 } else { 0 }
   shake = F64(force) / 1000.0 * shudder(scene.since(:flinched), 50, 8)
-  pen.at(shake, 0.4 * shake, () => draw_layers(pen, scene))
+  pen.at(shake, 0.4 * shake, () => {
+    pen.context.draw_image(painted_backdrop, 0, 0, backdrop.width, backdrop.height)
+    draw_layers(pen, scene)
+  })
 }
 
 fn draw_layers(pen: Pen, scene: Scene) {
-  backdrop.draw(pen, scene.now())
   aim.draw_wedge(pen, scene)
   wreckage.draw(pen, scene)
   equipment.draw_lamp(pen, scene)
