@@ -8,7 +8,7 @@
   --paper: #fff8e8;
 }
 
-body {
+html, body {
   background: #f3e4c6;
   color: var(--ink);
 }
@@ -37,7 +37,19 @@ h1 {
   white-space: nowrap;
 }
 
-[role=tablist] { margin: 0 }
+[role=tablist] { gap: 0.25rem; margin: 0; border: none; box-shadow: none }
+
+[role=tab] {
+  padding: 0.25rem 0.75rem;
+  border: none;
+  border-radius: 0.75rem;
+  box-shadow: none;
+  color: var(--ink);
+  font: bold 1rem var(--font-heading);
+}
+
+[role=tab][aria-selected=true] { background: var(--ink); color: var(--paper) }
+[role=tab] .badge { background: var(--paper); font-family: var(--font-sans) }
 
 .surgery {
   margin: 0;
@@ -96,7 +108,7 @@ canvas {
 
 @media (width < 36rem) {
   [role=tablist] { order: 1; width: 100% }
-  [role=tab] { flex: 1; flex-direction: column; gap: 0; height: auto }
+  [role=tab] { flex: 1; flex-direction: column; gap: 0; height: auto; padding-inline: 0.25rem; font-size: 0.85rem }
   .remark { min-height: 4.5rem }
 }
 

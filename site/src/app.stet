@@ -8,7 +8,7 @@ import ./reception { AppointmentTabs, Farewell, NextSteps }
 import ./stage { Stage }
 
 view Page() {
-  <main on.keydown.space={controls.press_key(event)} on.keyup={controls.release_key(event)}>
+  <main on.keydown={if event.key == " " { controls.press_key(event) }} on.keyup={controls.release_key(event)}>
     <header>
       <h1>"The Manticore Holds Still"</h1>
       <AppointmentTabs/>

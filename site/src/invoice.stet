@@ -20,7 +20,11 @@ pub view Invoice(bill: Bill, par: Int, verdict: Verdict?) {
     <h2>
       if verdict is none { "The bill so far" } else { "Your bill for the room" }
     </h2>
-    <data_table.Table table={@table} label="Charges" empty="Nothing broken. Yet." cards={false}/>
+    if bill.items.is_empty() {
+      <p class="muted">"Nothing broken. Yet."</p>
+    } else {
+      <data_table.Table table={@table} label="Charges" cards={false}/>
+    }
     <p class="total"><span>"Total"</span><b id="total">{money(bill.total)}</b></p>
     <p class="muted par">"A model patient keeps it to {money(par)}."</p>
     if verdict is some(stamp) { <p class="stamp {stamp.name}">{stamp.label}</p> }

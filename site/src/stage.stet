@@ -35,7 +35,7 @@ fn animate(canvas: HTMLCanvasElement) {
 // Gives the canvas enough pixels to be sharp, in the room's own proportions of 5 by 3. Returns
 // true if that changed its size.
 fn fit_to_screen(canvas: HTMLCanvasElement) -> Bool {
-  wanted = F64(canvas.client_width) * window.device_pixel_ratio
+  wanted = F64(canvas.client_width) * max(window.device_pixel_ratio, 1.4)
   unit = (wanted / 5.0).ceil().to_int_clamped(60, 420)
   if canvas.width == 5 * unit and canvas.height == 3 * unit { return false }
   canvas.width = 5 * unit

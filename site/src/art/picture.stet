@@ -31,7 +31,7 @@ fn draw_layers(pen: Pen, scene: Scene) {
   body.draw(pen, scene)
   head.draw(pen, scene)
   plover.draw(pen, scene)
-  equipment.draw_light(pen, scene)
   body.draw_tail(pen, scene)
+  equipment.draw_light(pen, scene)
   aim.draw_marks(pen, scene)
 }
