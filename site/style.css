@@ -37,6 +37,8 @@ h1 {
   white-space: nowrap;
 }
 
+.toolbar { display: flex }
+
 [role=tablist] { gap: 0.25rem; margin: 0; border: none; box-shadow: none }
 
 [role=tab] {

@@ -6,12 +6,17 @@ import ./game
 import ./invoice { Invoice }
 import ./reception { AppointmentTabs, Farewell, NextSteps }
 import ./stage { Stage }
+import ./toolbar { Toolbar }
 
 view Page() {
-  <main on.keydown={if event.key == " " { controls.press_key(event) }} on.keyup={controls.release_key(event)}>
+  <main
+    on.keydown={if event.key == " " { controls.press_key(event) }}
+    on.keyup={controls.release_key(event)}
+  >
     <header>
       <h1>"The Manticore Holds Still"</h1>
       <AppointmentTabs/>
+      <Toolbar/>
     </header>
     <tabs.Panel id="appointments" class="surgery">
       <div class="chair-side">

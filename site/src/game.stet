@@ -6,6 +6,7 @@ import ./rules/lash { unbearable }
 import ./rules/records { Records }
 import ./rules/visit { ticks_per_second }
 import ./scene { Scene }
+import ./sound
 
 // The manticore holds still for as long as any key or finger is down.
 pub type Grip = key(Text) | pointer(Int)
@@ -43,9 +44,15 @@ pub fn begin(chosen: Appointment) {
 pub fn hold(grip: Grip) {
   _ = @grips.add(grip)
   @is_paused = false
+  sound.wake()
 }
 
-pub fn let_go(grip: Grip) { _ = @grips.swap_remove(grip) }
+pub fn let_go(grip: Grip) {
+  _ = @grips.swap_remove(grip)
+
+  // On a touch screen, it's lifting the finger that allows sound.
+  sound.wake()
+}
 
 // A hold that's cut off, as by another window, wasn't let go. So it waits for the next press.
 pub fn interrupt() {
@@ -54,7 +61,9 @@ pub fn interrupt() {
 }
 
 fn tick() {
+  if @scene.is_on_stroke() and @procedure is some(procedure) { sound.play_stroke(procedure) }
   event = @scene.step(@is_held) else return
+  sound.announce(event)
   if event is :ended {
     (finished, total) = (@appointment, @bill.total)
     @saved.change(it => it.note(finished, total))

@@ -19,6 +19,7 @@ pub type Cue =
 pub data Flinch { lash: Lash, outcome: Outcome }
 
 const long_ago = 1000.0
+const stroke_ticks = 22
 
 // `lean` goes smoothly to 1 while the button is held, and back to 0 when it isn't.
 pub type Scene {
@@ -36,6 +37,11 @@ pub fn Scene.now(self) -> F64 { F64(@ticks) / F64(ticks_per_second) }
 
 // The seconds since this last happened. What never has counts as long ago.
 pub fn Scene.since(self, cue: Cue) -> F64 { @now() - (@cues.get(cue) else -long_ago) }
+
+// Whether the dentist begins a stroke of her tool on this tick.
+pub fn Scene.is_on_stroke(self) -> Bool {
+  @ticks % stroke_ticks == 0 and @visit.is_dentist_working()
+}
 
 pub fn Scene.step(edit self, is_held: Bool) -> Event? {
   @ticks += 1

@@ -50,7 +50,14 @@ pub fn draw_light(pen: Pen, scene: Scene) {
   turned = ease_out(scene.since(:lamp_spun), 1)
   gloom = if scene.visit.room.has_light { 1.0 - turned } else { turned }
   if gloom > 0.0 {
-    pen.box(0, 0, backdrop.width, backdrop.height, "rgb(30 24 70 / {0.25 * gloom})", outlined: false)
+    pen.box(
+      0,
+      0,
+      backdrop.width,
+      backdrop.height,
+      "rgb(30 24 70 / {0.25 * gloom})",
+      outlined: false,
+    )
   }
 
   pen.at(lamp.x, lamp.y, turn: lamp_angle(scene), () => {
