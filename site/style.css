@@ -38,6 +38,7 @@ h1 {
 }
 
 .toolbar { display: flex }
+.advice { display: grid; gap: 0.5rem; padding-left: 1.25rem }
 
 [role=tablist] { gap: 0.25rem; margin: 0; border: none; box-shadow: none }
 
@@ -119,7 +120,10 @@ canvas {
   .surgery { grid-template-columns: minmax(0, 1fr) }
 }
 
-/* On a phone that's held sideways, the whole picture still has to fit. */
-@media (height < 30rem) {
-  .chair-side { width: min(100%, 130dvh); margin-inline: auto }
+/* On a phone that's held sideways, the button goes beside the picture. */
+@media (height < 30rem) and (orientation: landscape) {
+  h1 { font-size: 1.15rem }
+  [role=tab], .remark { font-size: 0.85rem }
+  .surgery { grid-template-columns: minmax(0, 1fr) }
+  .chair-side { grid-template-columns: min(65%, (100dvh - 7.5rem) * 5 / 3) 1fr; align-items: center }
 }

@@ -10,7 +10,9 @@ import ./toolbar { Toolbar }
 
 view Page() {
   <main
-    on.keydown={if event.key == " " { controls.press_key(event) }}
+    on.keydown={
+      if event.key == " " { controls.press_key(event) } else { toolbar.press_shortcut(event) }
+    }
     on.keyup={controls.release_key(event)}
   >
     <header>

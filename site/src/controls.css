@@ -49,7 +49,7 @@
 .track div { height: 100%; background: #e9a23b }
 .track .dire { background: #d23b34 }
 
-@media (width < 36rem) {
+@media (width < 36rem) or (height < 30rem) {
   .controls { grid-template-columns: 1fr }
   .discomfort { order: -1 }
   #hold { height: 5rem }

@@ -32,6 +32,8 @@ view Gauge() {
         <strong id="forecast" class={if outcome.is_harmful() { "danger" } else { "success" }}>
           {words.forecast(outcome)}
         </strong>
+      } else {
+        <span class="wide-only">"You can hold " <kbd>"Space"</kbd> " too"</span>
       }
     </p>
     <div class="track" role="meter" aria-label="Discomfort" aria-valuenow={game.discomfort_percent}>

@@ -1,13 +1,89 @@
-// The small buttons in the header.
+// The small buttons in the header, their keys, and the help that one of them opens.
 import icons { Icon }
+import widgets/dialog
+import widgets/shortcuts { Command }
+import widgets/tooltips
+import ./game
+import ./reception
+import ./rules/bill { tea_price }
 import ./sound
+import ./words { money }
+
+type Action = restart | mute | help
+
+const commands = [
+  Command { id: Action.restart, label: "Start again", keys: "r" },
+  Command { id: Action.mute, label: "Sound on or off", keys: "m" },
+  Command { id: Action.help, label: "How to play", keys: "?" },
+]
+
+var listener = shortcuts.Listener()
+var shows_help = false
+
+pub fn press_shortcut(event: KeyEvent) {
+  if not event.repeat and @listener.press(event, commands) is some(chosen) { perform(chosen) }
+}
+
+fn perform(chosen: Action) {
+  match chosen {
+    :restart => reception.book(game.appointment)
+    :mute => sound.toggle_mute()
+    :help => {
+      game.interrupt()
+      @shows_help = true
+    }
+  }
+}
 
 pub view Toolbar() {
   live sound_label = if sound.is_muted { "Turn the sound on" } else { "Turn the sound off" }
 
   <div class="toolbar">
-    <button class="ghost icon" aria-label={@sound_label} on.click={sound.toggle_mute()}>
+    <IconButton label="Start again" does={:restart}><Icon name={icons.rotate_ccw}/></IconButton>
+    <IconButton label={@sound_label} does={:mute}>
       <Icon name={if sound.is_muted { icons.volume_x } else { icons.volume_2 }}/>
-    </button>
+    </IconButton>
+    <IconButton label="How to play" does={:help}>
+      <Icon name={icons.circle_question_mark}/>
+    </IconButton>
+    <tooltips.Tooltips/>
+    if @shows_help { <Help/> }
   </div>
+}
+
+view IconButton(label: Str, does: Action, children: view()) {
+  <button class="ghost icon" aria-label={label} data-tip={label} on.click={perform(does)}>
+    children()
+  </button>
+}
+
+view Help() {
+  <dialog.Dialog aria-label="How to be a good patient" on.close={@shows_help = false}>
+    <h2>"How to be a good patient"</h2>
+    <p>"Get every tooth mended, and go home with the smallest bill that you can."</p>
+    <ul class="advice">
+      <li>
+        <b>"Hold"</b>
+        " the button, the picture or Space, and Dr. Plover gets to work. Your discomfort builds, and a pinch adds a jolt."
+      </li>
+      <li>
+        <b>"Let go"</b>
+        " to flinch. Your tail lashes all that's in the wedge, which grows with your discomfort. At 100% it bursts out anyway, far wider."
+      </li>
+      <li>
+        <b>"Every flinch costs {money(tea_price)}"</b>
+        " in tea for her nerves, plus whatever it breaks. It never undoes her work."
+      </li>
+      <li>
+        <b>"Hit a tool on the wall"</b>
+        " to bat it to her. Without it she uses her beak, which is slow. Hit her tray, and they all scatter."
+      </li>
+      <li>
+        <b>"Hit the lamp"</b>
+        " and it spins away, which slows her too. Hit it again to bring it back."
+      </li>
+    </ul>
+    <shortcuts.Sheet commands={commands} class="wide-only"/>
+    <footer><button class="primary" on.click={@shows_help = false}>"I'll be good"</button></footer>
+  </dialog.Dialog>
 }

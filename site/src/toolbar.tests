@@ -1,4 +1,4 @@
-import test_tabs
+import test_tabs { css, wait }
 import ./helpers { open_game }
 
 with test_tabs
@@ -10,4 +10,39 @@ test "the sound stays off after a reload" {
   tab.reload()
   tab.click("Turn the sound on")
   expect tab.is_visible("Turn the sound off")
+}
+
+test "opening the help in the middle of a hold costs no flinch" {
+  set_time_limit(120s)
+  tab = open_game()
+  tab.key_down("space")
+  wait(500ms)
+  tab.press("?")
+  expect tab.is_visible("Every flinch costs £4")
+  tab.key_up("space")
+  wait(500ms)
+  tab.click("I'll be good")
+  expect tab.is_visible("Paused. Hold to go on") and tab.texts(css("#total")) == ["£0"]
+}
+
+test "R starts again with a clean bill, once that's confirmed" {
+  set_time_limit(120s)
+  tab = open_game()
+  tab.key_down("space")
+  wait(300ms)
+  tab.key_up("space")
+  wait(200ms)
+  expect tab.texts(css("#total")) == ["£4"]
+  tab.press("r")
+  tab.click("Leave")
+  expect tab.texts(css("#total")) == ["£0"]
+}
+
+test "on a phone, the page fits and the button needs no scrolling" {
+  set_time_limit(120s)
+  (width, height) = each((360, 640), (844, 390))
+  tab = open_game()
+  tab.resize(width, height)
+  button = tab.bounding_box(css("#hold"))
+  expect not tab.overflows_horizontally(css("html")) and button.y + button.height <= F64(height)
 }
