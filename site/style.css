@@ -38,6 +38,7 @@ h1 {
 }
 
 .toolbar { display: flex }
+.toolbar > button { color: var(--ink) }
 .advice { display: grid; gap: 0.5rem; padding-left: 1.25rem }
 
 [role=tablist] { gap: 0.25rem; margin: 0; border: none; box-shadow: none }
@@ -69,7 +70,7 @@ h1 {
   gap: 0.75rem;
 }
 
-.paper, .stage {
+.paper, .stage, dialog {
   border: 3px solid var(--ink);
   border-radius: 1rem;
   background: var(--paper);

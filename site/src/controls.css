@@ -35,8 +35,13 @@
   font-size: 1rem;
   display: flex;
   justify-content: space-between;
+  gap: 0.5rem;
+  white-space: nowrap;
   font-variant-numeric: tabular-nums;
 }
+
+.discomfort { min-width: 0 }
+#forecast { overflow: hidden; text-overflow: ellipsis }
 
 .track {
   height: 1.5rem;
@@ -48,6 +53,10 @@
 
 .track div { height: 100%; background: #e9a23b }
 .track .dire { background: #d23b34 }
+
+@media (pointer: coarse) {
+  .key-hint { display: none }
+}
 
 @media (width < 36rem) or (height < 30rem) {
   .controls { grid-template-columns: 1fr }

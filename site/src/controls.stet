@@ -33,7 +33,7 @@ view Gauge() {
           {words.forecast(outcome)}
         </strong>
       } else {
-        <span class="wide-only">"You can hold " <kbd>"Space"</kbd> " too"</span>
+        <span class="key-hint wide-only muted">"Or hold the space bar"</span>
       }
     </p>
     <div class="track" role="meter" aria-label="Discomfort" aria-valuenow={game.discomfort_percent}>

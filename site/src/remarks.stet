@@ -85,7 +85,7 @@ table lament(object: Object) -> Str {
 }
 
 table farewell(verdict: Verdict) -> Str {
-  :model    => "What a smile, and I still have a surgery! You may take two stickers."
+  :model    => "What a smile, and I still have a surgery! You've earned that sticker."
   :brave    => "A lovely smile. You were very brave, and so was I."
   :handful  => "A lovely smile. Do try to keep it while you read the bill."
   :disaster => "Your teeth are now the only thing in here that's in good repair."

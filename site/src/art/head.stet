@@ -28,6 +28,7 @@ pub fn draw(pen: Pen, scene: Scene) {
     draw_face(pen, chin: 146.0 - 32.0 * smile, blush: max(strain, 0.6 * smile))
     mouth.draw(pen, scene, smile)
     draw_muzzle(pen)
+    if smile > 0.0 { pen.at(36, 146, turn: 0.3, scale: smile, () => draw_sticker(pen)) }
     for side in [-1.0, 1.0] { pen.at(side * 44.0, -58, () => draw_eye(pen, scene, side)) }
     draw_sweat(pen, scene.now(), strain)
   })
@@ -69,6 +70,11 @@ fn draw_face(pen: Pen, chin: F64, blush: F64) {
   for x in [-84.0, 84.0] {
     pen.oval(x, -24, 21, 13, "rgb(226 74 62 / {0.15 + 0.6 * blush})", outlined: false)
   }
+}
+
+// However the room looks, he gets a gold star.
+fn draw_sticker(pen: Pen) {
+  pen.shape("M0 -25 L7 -9 L24 -8 L11 4 L15 21 L0 12 L-15 21 L-11 4 L-24 -8 L-7 -9 Z", "#ffd23f")
 }
 
 fn draw_muzzle(pen: Pen) {
