@@ -28,7 +28,10 @@ pub fn draw(pen: Pen, scene: Scene) {
     draw_face(pen, chin: 146.0 - 32.0 * smile, blush: max(strain, 0.6 * smile))
     mouth.draw(pen, scene, smile)
     draw_muzzle(pen)
-    if smile > 0.0 { pen.at(36, 146, turn: 0.3, scale: smile, () => draw_sticker(pen)) }
+    if smile > 0.0 {
+      pen.at(36, 146, turn: 0.3, scale: smile, () => draw_sticker(pen))
+    }
+
     for side in [-1.0, 1.0] { pen.at(side * 44.0, -58, () => draw_eye(pen, scene, side)) }
     draw_sweat(pen, scene.now(), strain)
   })

@@ -21,7 +21,8 @@ fn has_later_chance(now: Visit) -> Bool {
 // A careful patient lets go when the way is clear, if that helps or is the last chance.
 fn is_good_moment(now: Visit) -> Bool {
   if now.discomfort < 2000 or not is_clear(now) { return false }
-  now.forecast()?.is_helpful() == true or not has_later_chance(now)
+  outcome = now.forecast() else return false
+  outcome.fetched != [] or outcome.lamp == :spun_back or not has_later_chance(now)
 }
 
 test "a careful patient breaks nothing, and makes par" {

@@ -23,8 +23,6 @@ pub data Outcome {
 
 pub fn Outcome.is_harmful(self) -> Bool { @broken != [] or @scattered != [] or @lamp == :spun_away }
 
-pub fn Outcome.is_helpful(self) -> Bool { @fetched != [] or @lamp == :spun_back }
-
 // `objects` is all that the room began with. `broken` has those that broke, in that order.
 pub type Room {
   pub readonly objects: List<Object>,

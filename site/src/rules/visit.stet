@@ -86,12 +86,24 @@ pub fn Visit.step(edit self, is_held: Bool) -> Event? {
     @discomfort > old @discomfort
   }
 
+  // While he holds still, she gets on with the tooth that she chose, and never touches another.
+  claim every i in 0..@teeth.size {
+    if (old @procedure())?.tooth != i {
+      @teeth[i] == (old @teeth)[i]
+    } else if is_held and old @is_dentist_working() and old @discomfort < unbearable {
+      @teeth[i].work_left() < (old @teeth)[i].work_left()
+    }
+  }
+
   // Letting go lets out just the flinch that was pent up, which does just what was forecast.
   claim if not is_held and old @phase is :holding(_) {
     result is some(:flinched(lash, outcome))
       and lash == old @pent_up()
       and some(outcome) == old @forecast()
   }
+
+  // Each flinch is counted once, so he's never charged for one that he didn't have.
+  claim @flinches == old @flinches + (if result is some(:flinched(_, _)) { 1 } else { 0 })
 
   // What's broken stays broken, and so stays on the bill.
   claim every object in old @room.broken { @room.broken.has(object) }
