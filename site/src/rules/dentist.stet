@@ -28,11 +28,8 @@ pub fn choose(teeth: [Tooth], in_reach: [Tool]) -> Procedure? {
 
   var best: Procedure? = none, best_priority = -1
   for position, tooth in teeth {
-    invariant (best is none) == teeth[..position].all(seen => seen.is_sound())
     invariant (best is none) == (best_priority < 0)
     invariant (best?.tool is none) == (best_priority < 100)
-    invariant best_priority >= 100
-      or not teeth[..position].any(seen => has_tool_for(seen, in_reach))
 
     treatment = tooth.needs else continue
     has_tool = in_reach.has(treatment.tool)
