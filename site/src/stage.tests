@@ -53,3 +53,16 @@ test "letting go when the page says so does fetch the drill" {
   wait(2s)  // Its label lingers over the spot for a while.
   expect color_in_room(tab, 999, 358) == "#c6dfcc" and tab.count(css("#forecast")) == 0
 }
+
+test "the knight's room has its vase, and is gloomy because the lamp faces the ceiling" {
+  set_time_limit(120s)
+  tab = open_game()
+  wait(200ms)
+  expect color_in_room(tab, 1052, 181) == "#c6dfcc"
+  tab.click("The whole knight")
+  wait(200ms)
+
+  // These are the wall's and the vase's colors, a quarter of the way to the gloom's #1e1846.
+  // The canvas blends in 8 bits, which takes the wall's green of 177.75 down to 177.
+  expect color_in_room(tab, 8, 100) == "#a3b1b0" and color_in_room(tab, 1052, 181) == "#c1bdc4"
+}
