@@ -32,3 +32,18 @@ test "each broken jar gets a line, and the lines add up" {
   ]
   expect tab.texts(css("#total")) == ["£85"]
 }
+
+test "a long run of taps is charged to the last cup" {
+  set_time_limit(5m)
+  tab = open_game()
+  tab.resize(600, 900)
+  for _ in 0..33 {
+    tab.key_down("space")
+    wait(100ms)
+    tab.key_up("space")
+    wait(750ms)
+  }
+
+  expect tab.texts(css(".invoice td")) == ["Calming tea, 33 cups", "£132"]
+  expect tab.texts(css("#total")) == ["£132"]
+}

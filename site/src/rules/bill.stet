@@ -9,6 +9,8 @@ pub type Item = breakage(Object) | tea(cups: Size)
 
 pub fn Item.amount(self) -> Int {
   claim result >= 0
+  claim if self is :breakage(object) { result == object.price }
+  claim if self is :tea(cups) { result == 4 * cups }  // README.md promises this price.
 
   match self {
     :breakage(object) => object.price
@@ -26,12 +28,21 @@ pub fn Item.label(self) -> Text {
 pub type Bill { pub readonly items: List<Item>, pub readonly total: Int }
   claim @total == @items.sum(item => item.amount())
 
-pub fn Bill.new(room: Room, flinches: Size) -> Bill {
-  // Each broken object is there exactly once, and no other object is.
-  claim every object: Object {
-    result.items.count(item => item == :breakage(object))
-      == (if room.broken.has(object) { 1 } else { 0 })
+// Each broken object is there exactly once, and no other object is.
+pub spec fn lists_just(bill: Bill, broken: [Object]) -> Bool {
+  every object: Object {
+    bill.items.count(item => item == :breakage(object)) == (if broken.has(object) { 1 } else { 0 })
   }
+}
+
+// The tea is on one line, which isn't there until there's a cup to charge for.
+pub spec fn charges_for(bill: Bill, cups: Size) -> Bool {
+  bill.items.filter(item => item is :tea(_)) == (if cups > 0 { [Item.tea(cups)] } else { [] })
+}
+
+pub fn Bill.new(room: Room, flinches: Size) -> Bill {
+  claim lists_just(result, room.broken)
+  claim charges_for(result, cups: flinches)
 
   // There are no hidden charges.
   claim result.total == flinches * tea_price + room.broken.sum(object => object.price)

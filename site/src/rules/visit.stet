@@ -50,7 +50,14 @@ pub fn Visit.forecast(self) -> Outcome? {
   imagined.strike(@pent_up(), in_use: @procedure()?.tool)
 }
 
-pub fn Visit.bill(self) -> Bill { Bill(@room, @flinches) }
+pub fn Visit.bill(self) -> Bill {
+  // The bill is for this visit's room and for all of its flinches, however many there were.
+  claim bill.lists_just(result, @room.broken)
+  claim bill.charges_for(result, cups: @flinches)
+  claim result.total == 4 * @flinches + @room.broken.sum(object => object.price)
+
+  Bill(@room, @flinches)
+}
 
 // The discomfort, from 0 to 1.
 pub fn Visit.strain(self) -> F64 { F64(@discomfort) / F64(unbearable) }
