@@ -27,6 +27,10 @@ pub fn Item.label(self) -> Text {
 
 pub type Bill { pub readonly items: List<Item>, pub readonly total: Int }
   claim @total == @items.sum(item => item.amount())
+  // No two lines read alike. The page tells its rows apart by their labels, and so does the player.
+  claim every later in 0..@items.size {
+    every earlier in 0..later { @items[earlier].label() != @items[later].label() }
+  }
 
 // Each broken object is there exactly once, and no other object is.
 pub spec fn lists_just(bill: Bill, broken: [Object]) -> Bool {
