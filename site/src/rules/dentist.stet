@@ -9,22 +9,27 @@ spec fn has_tool_for(tooth: Tooth, in_reach: [Tool]) -> Bool {
   tooth.needs is some(treatment) and in_reach.has(treatment.tool)
 }
 
+// What her choice has to be, with these teeth remaining and these tools in reach.
+pub spec fn is_good_choice(choice: Procedure?, teeth: [Tooth], in_reach: [Tool]) -> Bool {
+  // She only stops when every tooth is sound.
+  chosen = choice else return teeth.all(tooth => tooth.is_sound())
+
+  // She gives a tooth the treatment that it needs.
+  0 <= chosen.tooth < teeth.size
+    and teeth[chosen.tooth].needs == some(chosen.treatment)
+    and match chosen.tool {
+      // She never uses the wrong tool, or one that she can't reach.
+      some(tool) => tool == chosen.treatment.tool and in_reach.has(tool)
+
+      // Her beak is the last resort.
+      none => every tooth in teeth { not has_tool_for(tooth, in_reach) }
+    }
+}
+
 // Chooses among the teeth that still need work, and returns none when there aren't any.
 pub fn choose(teeth: [Tooth], in_reach: [Tool]) -> Procedure? {
   claim (result is none) == teeth.all(tooth => tooth.is_sound())
-  claim if result is some(chosen) {
-    0 <= chosen.tooth < teeth.size and teeth[chosen.tooth].needs == some(chosen.treatment)
-  }
-
-  // She never uses the wrong tool, or one that she can't reach.
-  claim if result is some(chosen) and chosen.tool is some(tool) {
-    tool == chosen.treatment.tool and in_reach.has(tool)
-  }
-
-  // Her beak is the last resort.
-  claim if result is some(chosen) and chosen.tool is none {
-    every tooth in teeth { not has_tool_for(tooth, in_reach) }
-  }
+  claim is_good_choice(result, teeth, in_reach)
 
   var best: Procedure? = none, best_priority = -1
   for position, tooth in teeth {

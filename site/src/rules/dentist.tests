@@ -21,3 +21,39 @@ test "with no useful tool, she uses her beak on the first of the worst teeth" {
 
 expect choose(mouth([none, none]), Tool.all) is none
 expect choose([], []) is none
+
+test "each treatment has its own tool" {
+  (treatment, tool) = each(
+    (Treatment.polish, Tool.brush),
+    (Treatment.scale, Tool.scaler),
+    (Treatment.fill, Tool.filler),
+    (Treatment.straighten, Tool.pliers),
+    (Treatment.drill, Tool.drill),
+  )
+  expect choose(mouth([some(treatment)]), Tool.all)?.tool == some(tool)
+}
+
+// Keeps the positions that pass, unless that would leave none.
+fn prefer(positions: [Int], passes: fn(Int) -> Bool) -> List<Int> {
+  if positions.any(passes) { positions.filter(passes) } else { positions }
+}
+
+test "she prefers a tool in reach, then what's begun, then the worst, then the first" (
+  needs: [Treatment?; 5],
+  is_begun: [Bool; 5],
+  in_reach: List<Tool>,
+) {
+  var teeth = mouth(needs), shortlist = List<Int>()
+  for position, need in needs {
+    if is_begun[position] { _ = teeth[position].treat(1) }
+    if need is not none { shortlist.push(position) }
+  }
+
+  shortlist = prefer(shortlist, position => in_reach.any(tool => needs[position]?.tool == tool))
+  shortlist = prefer(shortlist, position => is_begun[position])
+  for worst in [Treatment.drill, :straighten, :fill, :scale, :polish] {
+    shortlist = prefer(shortlist, position => needs[position] == worst)
+  }
+
+  expect choose(teeth, in_reach)?.tooth == shortlist.first()
+}

@@ -34,11 +34,20 @@ pub type Visit {
   // Nobody goes home with a bad tooth.
   claim if @phase is :over { @teeth.all(tooth => tooth.is_sound()) }
 
+spec fn Visit.is_mended(self) -> Bool {
+  every tooth in @teeth { tooth.needs is none }
+}
+
 pub fn Visit.new(take teeth: List<Tooth>, take room: Room, tail: Tail) -> Visit {
   Visit { teeth, room, tail }
 }
 
-pub fn Visit.procedure(self) -> Procedure? { dentist.choose(@teeth, @room.in_reach) }
+pub fn Visit.procedure(self) -> Procedure? {
+  // She chooses from this visit's teeth, and from the tools that are in reach at this moment.
+  claim dentist.is_good_choice(result, @teeth, @room.in_reach)
+
+  dentist.choose(@teeth, @room.in_reach)
+}
 
 // The flinch that letting go now would let out.
 pub fn Visit.pent_up(self) -> Lash { Lash { bearing: @tail.bearing(), force: @discomfort } }
@@ -63,6 +72,9 @@ pub fn Visit.bill(self) -> Bill {
 pub fn Visit.strain(self) -> F64 { F64(@discomfort) / F64(unbearable) }
 
 pub fn Visit.is_dentist_working(self) -> Bool {
+  // Once she has leaned in, nothing but a sound mouth keeps her from working.
+  claim result == (@phase is :holding(ticks) and ticks >= lean_ticks and not @is_mended())
+
   @phase is :holding(ticks) and ticks >= lean_ticks and @procedure() is not none
 }
 
