@@ -1,5 +1,5 @@
 // The surgery, and what a lash does to it.
-import ./lash { Lash, Spot }
+import ./lash { Lash, Spot, unbearable }
 import ./objects { Object }
 import ./tools { Tool }
 
@@ -42,15 +42,55 @@ pub fn Room.is_standing(self, object: Object) -> Bool {
   @objects.has(object) and not @broken.has(object)
 }
 
-// A lash breaks the objects that it hits, bats stray tools to the dentist's tray, and spins the
-// lamp to face the other way. If it hits the tray, every tool there is scattered. An outburst
-// also startles her into throwing the tool that's `in_use`.
-pub fn Room.strike(edit self, lash: Lash, in_use: Tool?) -> Outcome {
-  claim @objects == old @objects
-  claim @broken == old @broken + result.broken
-  claim every object in @objects {
-    @broken.has(object) == (old @broken.has(object) or lash.hits(object.spot()))
+// A lash breaks every standing object that it hits, and no other.
+pub spec fn breaks_what_it_hits(lash: Lash, before: Room, after: Room) -> Bool {
+  after.objects == before.objects and every object: Object {
+    after.broken.has(object)
+      == (before.broken.has(object) or (before.objects.has(object) and lash.hits(object.spot())))
   }
+}
+
+// It bats a stray tool to the dentist. She loses the tools that she has only if it hits her tray,
+// except that an outburst also startles her into throwing the one that's `in_use`.
+pub spec fn moves_what_it_hits(lash: Lash, in_use: Tool?, before: Room, after: Room) -> Bool {
+  every tool: Tool {
+    after.in_reach.has(tool)
+      == if before.in_reach.has(tool) {
+        not lash.hits(Fixture.tray.spot())
+          and not (lash.force == unbearable and in_use == some(tool))
+      } else {
+        lash.hits(tool.spot())
+      }
+  }
+}
+
+// The lamp faces the other way just if it's hit.
+pub spec fn spins_what_it_hits(lash: Lash, before: Room, after: Room) -> Bool {
+  (after.has_light != before.has_light) == lash.hits(Fixture.lamp.spot())
+}
+
+// The outcome lists all that changed, and nothing else. The page's warnings are made from it.
+pub spec fn Outcome.describes(self, before: Room, after: Room) -> Bool {
+  after.broken == before.broken + @broken
+    and every tool: Tool {
+      @fetched.has(tool) == (after.in_reach.has(tool) and not before.in_reach.has(tool))
+        and @scattered.has(tool) == (before.in_reach.has(tool) and not after.in_reach.has(tool))
+    }
+    and (@lamp == :spun_away) == (before.has_light and not after.has_light)
+    and (@lamp == :spun_back) == (after.has_light and not before.has_light)
+}
+
+pub fn Room.strike(edit self, lash: Lash, in_use: Tool?) -> Outcome {
+  claim breaks_what_it_hits(lash, old self, self)
+  claim moves_what_it_hits(lash, in_use, old self, self)
+  claim spins_what_it_hits(lash, old self, self)
+  claim result.describes(old self, self)
+
+  // A lash that's called harmless breaks nothing, costs her no tool, and leaves her the light.
+  claim result.is_harmful()
+    == (@broken != old @broken
+      or (any tool in old @in_reach { not @in_reach.has(tool) })
+      or (old @has_light and not @has_light))
 
   var broken = List<Object>()
   for position, object in @objects {

@@ -50,10 +50,17 @@ pub fn Visit.procedure(self) -> Procedure? {
 }
 
 // The flinch that letting go now would let out.
-pub fn Visit.pent_up(self) -> Lash { Lash { bearing: @tail.bearing(), force: @discomfort } }
+pub fn Visit.pent_up(self) -> Lash {
+  // It starts from wherever the tail has drifted, and has all of his discomfort behind it.
+  claim result.bearing == @tail.bearing() and result.force == @discomfort
+
+  Lash { bearing: @tail.bearing(), force: @discomfort }
+}
 
 // What letting go now would do, or none if he isn't holding still.
 pub fn Visit.forecast(self) -> Outcome? {
+  claim (result is not none) == (@phase is :holding(_))
+
   if @phase is not :holding(_) { return none }
   var imagined = copy @room
   imagined.strike(@pent_up(), in_use: @procedure()?.tool)
@@ -114,11 +121,22 @@ pub fn Visit.step(edit self, is_held: Bool) -> Event? {
     }
   }
 
-  // Letting go lets out just the flinch that was pent up, which does just what was forecast.
-  claim if not is_held and old @phase is :holding(_) {
-    result is some(:flinched(lash, outcome))
-      and lash == old @pent_up()
+  // He flinches when a hold is let go or can't be borne, and at no other time.
+  claim (result is some(:flinched(_, _)))
+    == (old @phase is :holding(_) and (not is_held or old @discomfort == unbearable))
+
+  // That lets out just the flinch that was pent up, which does to the room just what was forecast.
+  // Nothing else changes the room.
+  claim if result is some(:flinched(lash, outcome)) {
+    lash == old @pent_up()
+      and @discomfort == 0
       and some(outcome) == old @forecast()
+      and outcome.describes(old @room, @room)
+      and room.breaks_what_it_hits(lash, old @room, @room)
+      and room.moves_what_it_hits(lash, in_use: (old @procedure())?.tool, old @room, @room)
+      and room.spins_what_it_hits(lash, old @room, @room)
+  } else {
+    identical(@room, old @room)
   }
 
   // Each flinch is counted once, so he's never charged for one that he didn't have.
