@@ -32,10 +32,40 @@ pub type Visit {
   pub readonly flinches: Size = 0,
 }
   // Nobody goes home with a bad tooth.
-  claim if @phase is :over { @teeth.all(tooth => tooth.is_sound()) }
+  claim if @phase is :over { @is_mended() }
+  // Discomfort only builds during a hold, so nobody goes home with a flinch still pent up. It
+  // starts slowly enough that she always has time to lean in.
+  claim match @phase {
+    :holding(ticks) =>
+      0 <= ticks <= lean_ticks and (ticks == lean_ticks or @discomfort == ticks * fidget_ache)
+    :flinching(ticks) => 0 <= ticks <= flinch_ticks and @discomfort == 0
+    :resting | :over => @discomfort == 0
+  }
 
 spec fn Visit.is_mended(self) -> Bool {
   every tooth in @teeth { tooth.needs is none }
+}
+
+// The most ticks that the visit could last if the button stayed down. It's very generous, since it
+// allows an outburst, and the wait for her to lean in again, after every scrap of work.
+spec fn Visit.ticks_to_go(self) -> Int {
+  work = @teeth.sum(tooth => tooth.work_left())
+  last_hold = unbearable + flinch_ticks + 3
+  if work == 0 {
+    return match @phase {
+      :resting => last_hold
+      :holding(_) => last_hold - 1 - @discomfort
+      :flinching(ticks) => flinch_ticks + 1 - ticks
+      :over => 0
+    }
+  }
+
+  delay = flinch_ticks + lean_ticks + 3
+  last_hold + work * (delay + 1) + match @phase {
+    :holding(ticks) => if @discomfort == unbearable { delay } else { lean_ticks - ticks }
+    :flinching(ticks) => delay - 1 - ticks
+    :resting | :over => lean_ticks + 1
+  }
 }
 
 pub fn Visit.new(take teeth: List<Tooth>, take room: Room, tail: Tail) -> Visit {
@@ -142,6 +172,24 @@ pub fn Visit.step(edit self, is_held: Bool) -> Event? {
   // Each flinch is counted once, so he's never charged for one that he didn't have.
   claim @flinches == old @flinches + (if result is some(:flinched(_, _)) { 1 } else { 0 })
 
+  // He goes home just when his teeth are sound and the last flinch has played out, held or not.
+  claim (result is some(:ended)) == (old @is_mended() and old @phase == :flinching(flinch_ticks))
+  claim (@phase is :over) == (old @phase is :over or result is some(:ended))
+
+  // A flinch always plays out. Then he's at rest again, unless he has gone home.
+  claim if result is some(:flinched(_, _)) { @phase == :flinching(0) }
+  claim if old @phase is :flinching(ticks) {
+    if ticks < flinch_ticks { @phase == :flinching(ticks + 1) } else { @phase is :resting | :over }
+  }
+
+  // The button always starts a hold when he's at rest, and nothing else does.
+  claim if old @phase is :resting {
+    @phase == (if is_held { :holding(0) } else { :resting })
+  }
+
+  // Holding on always brings the end nearer.
+  claim if is_held and old @phase is not :over { 0 <= @ticks_to_go() < old @ticks_to_go() }
+
   // What's broken stays broken, and so stays on the bill.
   claim every object in old @room.broken { @room.broken.has(object) }
 
@@ -156,7 +204,7 @@ fn Visit.respond(edit self, is_held: Bool) -> Event? {
     :holding(_) if not is_held or @discomfort == unbearable => return @flinch()
     :holding(ticks) if ticks < lean_ticks => {
       @phase = :holding(ticks + 1)
-      @suffer(fidget_ache)
+      suffer(edit @discomfort, fidget_ache)
     }
     :holding(_) => return @work()
     :flinching(ticks) if ticks < flinch_ticks => @phase = :flinching(ticks + 1)
@@ -167,21 +215,25 @@ fn Visit.respond(edit self, is_held: Bool) -> Event? {
   none
 }
 
-fn Visit.suffer(edit self, ache: Size) { @discomfort = min(@discomfort + ache, unbearable) }
+fn suffer(edit discomfort: Discomfort, ache: Size) {
+  discomfort = min(discomfort + ache, unbearable)
+}
 
 fn Visit.work(edit self) -> Event? {
+  proved require @phase == :holding(lean_ticks)
+
   // With every tooth done, there's still a last flinch to hold in and let out.
   procedure = @procedure() else {
-    @suffer(fidget_ache)
+    suffer(edit @discomfort, fidget_ache)
     return none
   }
 
   pace = @pace(procedure)
   pinches = @teeth[procedure.tooth].work_until_pinch() is some(work) and work <= pace
   is_finished = @teeth[procedure.tooth].treat(pace)
-  @suffer(procedure.treatment.ache)
+  suffer(edit @discomfort, procedure.treatment.ache)
   if pinches {
-    @suffer(procedure.treatment.pinch)
+    suffer(edit @discomfort, procedure.treatment.pinch)
     return :pinched
   }
 
@@ -198,6 +250,8 @@ fn Visit.flinch(edit self) -> Event {
 }
 
 fn Visit.settle(edit self) -> Event? {
+  proved require @phase is :flinching(_)
+
   if @procedure() is not none {
     @phase = :resting
     return none
@@ -205,4 +259,17 @@ fn Visit.settle(edit self) -> Event? {
 
   @phase = :over
   :ended
+}
+
+// Whatever has happened so far, holding on finishes the visit. The page has no use for this
+// function, which is here so that the rule is proved.
+fn Visit.hold_to_the_end(edit self) {
+  claim terminates
+  claim @phase is :over
+
+  while @phase is not :over {
+    decreases @ticks_to_go()
+
+    _ = @step(is_held: true)
+  }
 }
