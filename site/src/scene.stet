@@ -43,7 +43,16 @@ pub fn Scene.is_on_stroke(self) -> Bool {
   @ticks % stroke_ticks == 0 and @visit.is_dentist_working()
 }
 
+// The visit after one step, and what happened in it.
+fn stepped(take visit: Visit, is_held: Bool) -> (Visit, Event?) {
+  event = visit.step(is_held)
+  (visit, event)
+}
+
 pub fn Scene.step(edit self, is_held: Bool) -> Event? {
+  // The page's visit moves on by just one step of the rules, and the page hears what happened.
+  claim identical((@visit, result), stepped(old @visit, is_held))
+
   @ticks += 1
   event = @visit.step(is_held)
   @lean += 0.11 * ((if @visit.phase is :holding(_) { 1.0 } else { 0.0 }) - @lean)

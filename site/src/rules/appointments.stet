@@ -34,6 +34,10 @@ table is_on_display(appointment: Appointment, object: Object) -> Bool {
 
 // The seed only changes how the tail wobbles.
 pub fn Appointment.begin(self, seed: Int) -> Visit {
+  // Every visit starts at rest, with a clean bill and eight teeth, of which some need work.
+  claim result.phase is :resting and result.flinches == 0 and result.room.broken == []
+  claim result.teeth.size == 8 and result.teeth.any(tooth => tooth.needs is not none)
+
   on_display = Object.all.filter(object => is_on_display(self, object))
   surgery = Room(on_display, tools_to_hand(self), has_light: self != :knight)
   Visit(ailments(self).map(needs => Tooth(needs)), surgery, Tail(seed))

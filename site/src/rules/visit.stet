@@ -41,6 +41,23 @@ pub type Visit {
     :flinching(ticks) => 0 <= ticks <= flinch_ticks and @discomfort == 0
     :resting | :over => @discomfort == 0
   }
+  // No work is ever undone, even on a treatment that's only half finished.
+  claim every pub method {
+    @teeth.size == old @teeth.size and every i in 0..@teeth.size {
+      @teeth[i].work_left() <= (old @teeth)[i].work_left()
+        and (if (old @teeth)[i].needs is none { @teeth[i].needs is none })
+    }
+  }
+  // What's broken stays broken, and so stays on the bill.
+  claim every pub method {
+    every object in old @room.broken { @room.broken.has(object) }
+  }
+  // Once he has gone home, the bill is final.
+  claim every pub method {
+    if old @phase is :over {
+      @phase is :over and identical(@room, old @room) and @flinches == old @flinches
+    }
+  }
 
 spec fn Visit.is_mended(self) -> Bool {
   every tooth in @teeth { tooth.needs is none }
@@ -127,14 +144,9 @@ fn Visit.pace(self, procedure: Procedure) -> teeth.Pace {
 
 // Moves on by one tick. This is the only way in which other files can change a visit.
 pub fn Visit.step(edit self, is_held: Bool) -> Event? {
-  // No work is ever undone, even on a treatment that's only half finished.
-  claim @teeth.size == old @teeth.size
-  claim every i in 0..@teeth.size { @teeth[i].work_left() <= (old @teeth)[i].work_left() }
-  claim every i in 0..@teeth.size {
-    if (old @teeth)[i].needs is none { @teeth[i].needs is none }
-  }
-
+  // A flinch leaves the teeth alone, and she can only work while he's holding still.
   claim if @flinches != old @flinches { identical(@teeth, old @teeth) }
+  claim if not is_held or not old @is_dentist_working() { identical(@teeth, old @teeth) }
 
   // Holding keeps the room safe for as long as it can be borne.
   claim if is_held and old @discomfort < unbearable { identical(@room, old @room) }
@@ -189,9 +201,6 @@ pub fn Visit.step(edit self, is_held: Bool) -> Event? {
 
   // Holding on always brings the end nearer.
   claim if is_held and old @phase is not :over { 0 <= @ticks_to_go() < old @ticks_to_go() }
-
-  // What's broken stays broken, and so stays on the bill.
-  claim every object in old @room.broken { @room.broken.has(object) }
 
   event = @respond(is_held)
   @tail.drift(@strain())
