@@ -1,3 +1,6 @@
+// A panic would stop the clock or the painting for good, so every index and sum has to be proved.
+must only panic explicitly
+
 import widgets/dialog
 import widgets/tabs
 import ./chart { Chart }

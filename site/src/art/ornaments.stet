@@ -56,6 +56,8 @@ fn draw_jar(pen: Pen, jar: Object, now: F64) {
 }
 
 fn draw_jar_item(pen: Pen, jar: Object, index: Int, now: F64) {
+  require 0 <= index < 3
+
   match jar {
     :cotton => pen.circle(0, 0, 14, "white")
     :leeches => pen.line("M-11 0 q6 {(now * 4.0 + F64(index)).sin() * 12.0} 11 0 t11 0", width: 7)

@@ -54,5 +54,8 @@ pub fn Bill.new(room: Room, flinches: Size) -> Bill {
   var items = List<Item>()
   if flinches > 0 { items.push(:tea(flinches)) }
   for object in room.broken { items.push(:breakage(object)) }
-  Bill { total: items.sum(item => item.amount()), items }
+
+  // There are only so many objects to break, so the total can't overflow.
+  proof pigeonhole(room.broken, object => object, Object.all)
+  Bill { items, total: flinches * tea_price + room.broken.sum(object => object.price) }
 }

@@ -12,7 +12,7 @@ pub data Spot { bearing: i32, distance: i32, half_width: i32 }
 
 // The spot of a circle in the room.
 pub fn Spot.new(x: Int, y: Int, radius: Int) -> Spot {
-  (across, up) = (F64(x - tail.root_x), F64(tail.root_y - y))
+  (across, up) = (F64(x) - F64(tail.root_x), F64(tail.root_y) - F64(y))
   to_center = (across * across + up * up).sqrt()
   Spot {
     bearing: tenths_of_a_degree(up.atan2(across)),
