@@ -1,4 +1,5 @@
-import test_tabs { becomes_true, css, open_tab, wait }
+import math { tau }
+import test_tabs { BrowserTab, becomes_true, css, open_tab, wait }
 import ./helpers { burst_at_the_jars, color_in_room, open_game }
 
 with test_tabs
@@ -52,6 +53,41 @@ test "letting go when the page says so does fetch the drill" {
   tab.key_up("space")
   wait(2s)  // Its label lingers over the spot for a while.
   expect color_in_room(tab, 999, 358) == "#c6dfcc" and tab.count(css("#forecast")) == 0
+}
+
+// The color at a distance from the tail's root, and at an angle above the horizontal.
+fn color_toward(tab: BrowserTab, degrees: Int, distance: F64) -> Text {
+  angle = F64(degrees) * tau / 360.0
+  x = (620.0 + distance * angle.cos()).to_int_clamped(0, 1200)
+  y = (520.0 - distance * angle.sin()).to_int_clamped(0, 720)
+  color_in_room(tab, x, y)
+}
+
+test "the wedge and the tail point at what the page says would be hit" {
+  set_time_limit(120s)
+  tab = open_game()
+  wait(1s)
+  around = [(12, 260.0), (24, 260.0), (27, 260.0), (24, 345.0), (24, 455.0), (35, 260.0)]
+  bare = around.map(((degrees, distance)) => color_toward(tab, degrees, distance))
+  tab.key_down("space")
+
+  // The tail is coming down. Once it has passed the mouthwash, the wedge covers 26 to 33 degrees,
+  // whichever frame this catches. That's red over the wall's darker stripe.
+  expect becomes_true(6s, () => tab.texts(css("#forecast")) == ["£14 in the way"])
+  expect color_toward(tab, 28, 295) == "#d0a696"
+
+  // Once it has passed the lollipops, it covers 21 to 28 degrees, and is about 430 long.
+  expect becomes_true(1s, () => tab.texts(css("#forecast")) == ["Fetch the drill!"])
+  now = around.map(((degrees, distance)) => color_toward(tab, degrees, distance))
+  expect List.filled_by(around.size, i => now[i] != bare[i])
+    == [false, true, true, true, false, false]
+  expect color_toward(tab, 24, 275) == "#e8f2eb"  // That's white over the same stripe.
+  expect color_toward(tab, 24, 133) == "#b5482a"  // This is the ball at the end of the tail.
+
+  // It fades after the flinch.
+  tab.key_up("space")
+  wait(2s)
+  expect color_toward(tab, 24, 275) == "#c6dfcc"
 }
 
 test "the knight's room has its vase, and is gloomy because the lamp faces the ceiling" {
