@@ -4,7 +4,7 @@ import ./remarks
 import ./rules/appointments { Appointment }
 import ./rules/lash { unbearable }
 import ./rules/records { Records }
-import ./rules/visit { ticks_per_second }
+import ./rules/visit { Visit, ticks_per_second }
 import ./scene { Scene }
 import ./sound
 
@@ -63,11 +63,16 @@ pub fn interrupt() {
 fn tick() {
   if @scene.is_on_stroke() and @procedure is some(procedure) { sound.play_stroke(procedure) }
   event = @scene.step(@is_held) else return
+  if event is :ended { save_bill(@appointment, @scene.visit) }
   sound.announce(event)
-  if event is :ended {
-    (finished, total) = (@appointment, @bill.total)
-    @saved.change(it => it.note(finished, total))
-  }
+}
+
+fn save_bill(finished: Appointment, played: Visit) {
+  // A bill is only saved once the visit is over, and under the appointment that was played.
+  proved require played.phase is :over and finished == @appointment
+
+  total = played.bill().total
+  @saved.change(it => it.note(finished, total))
 }
 
 task keep_time {

@@ -1,4 +1,4 @@
-import test_tabs { becomes_true, css, role, wait }
+import test_tabs { BrowserTab, becomes_true, css, role, wait }
 import ./helpers { open_game }
 
 with test_tabs
@@ -27,6 +27,47 @@ test "a whole visit ends with a smile, a bill that adds up, and a record that's 
   tab.reload()
   expect tab.texts(css("[role=tab]:first-child .badge")) == ["best £{total}"]
     and tab.count(css(".badge")) == 1
+}
+
+// Never lets go, and returns the total of the bill that comes of it.
+fn hold_to_the_end(tab: BrowserTab) -> Text {
+  tab.resize(600, 900)
+  tab.key_down("space")
+  expect becomes_true(3m, () => tab.is_visible("Your bill for the room"))
+  tab.key_up("space")
+  tab.texts(css("#total"))[0]
+}
+
+// The badge on each appointment's tab, or "" for one that has none.
+fn badges(tab: BrowserTab) -> List<Text> {
+  [1, 2, 3].map(place => tab.texts(css("[role=tab]:nth-of-type({place}) .badge")).join(""))
+}
+
+test "a better bill replaces the best for its own appointment, and for no other" {
+  set_time_limit(10m)
+  tab = open_game()
+  tab.store(:local, "records", `{"best":{"checkup":9001,"toffee":9002,"knight":9003}}`)
+  tab.click(css("[role=tab]:nth-of-type(2)"))
+  total = hold_to_the_end(tab)
+  expect badges(tab) == ["best £9,001", "best {total}", "best £9,003"]
+  tab.reload()
+  expect badges(tab) == ["best £9,001", "best {total}", "best £9,003"]
+}
+
+test "a worse bill leaves the best alone, and so does a visit that's given up" {
+  set_time_limit(5m)
+  tab = open_game()
+  tab.store(:local, "records", `{"best":{"checkup":35,"toffee":61}}`)
+  tab.key_down("space")
+  wait(300ms)
+  tab.key_up("space")
+  wait(1s)
+  expect tab.texts(css("#total")) == ["£4"]
+  tab.press("r")
+  tab.click("Leave")
+  _ = hold_to_the_end(tab)
+  expect badges(tab) == ["best £35", "best £61", ""]
+  expect tab.texts(css(".badge.success")) == ["best £35"]  // Only that one makes its par.
 }
 
 test "another appointment starts at once if this one hasn't begun" {

@@ -8,6 +8,14 @@ pub Records is Json
 pub fn Records.best_for(self, appointment: Appointment) -> Int? { @best.get(appointment.name) }
 
 pub fn Records.note(edit self, appointment: Appointment, total: Int) {
+  // The appointment's record is the smaller of its last one and this bill.
+  claim @best_for(appointment) == some(min(total, (old @best_for(appointment)) else total))
+
+  // No other appointment's record changes.
+  claim every other: Appointment {
+    other == appointment or @best_for(other) == old @best_for(other)
+  }
+
   @best[appointment.name] = min(total, @best_for(appointment) else total)
 }
 
