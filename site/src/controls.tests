@@ -76,3 +76,28 @@ test "a touch that's canceled pauses too" {
   wait(200ms)
   expect discomfort(tab) > 0 and tab.is_visible("Paused. Hold to go on")
 }
+
+test "a key that's still repeating after an interruption doesn't end the pause" {
+  set_time_limit(120s)
+  tab = open_tab("/")
+  tab.key_down("space")
+  wait(500ms)
+  tab.hide()
+  tab.show()
+  tab.key_repeat("space")
+  tab.key_up("space")
+  wait(200ms)
+  expect tab.is_visible("Paused. Hold to go on") and tab.texts(css("#total")) == ["£0"]
+}
+
+test "slow frames slow the game, and don't skip ahead to an outburst" {
+  set_time_limit(120s)
+  tab = open_tab("/")
+  tab.set_frame_rate(1)
+  wait(2s)
+  tab.key_down("space")
+  wait(10s)
+
+  // Ten frames of a tenth of a second each are 35 ticks of leaning in, and 64 of scaling.
+  expect discomfort(tab) == 13 and tab.texts(css("#total")) == ["£0"]
+}

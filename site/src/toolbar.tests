@@ -12,6 +12,31 @@ test "the sound stays off after a reload" {
   expect tab.is_visible("Turn the sound off")
 }
 
+test "M turns the sound off, and on again" {
+  set_time_limit(120s)
+  tab = open_game()
+  tab.press("m")
+  expect tab.is_visible("Turn the sound on")
+  tab.press("m")
+  expect tab.is_visible("Turn the sound off")
+}
+
+test "Space in a dialog presses its button, and doesn't flinch behind it" {
+  set_time_limit(120s)
+  tab = open_game()
+  tab.key_down("space")
+  wait(500ms)
+  tab.press(each("?", "r"))
+  tab.key_up("space")
+  expect tab.count(css("dialog[open]")) == 1
+  tab.key_down("space")
+  wait(300ms)
+  tab.key_up("space")
+  wait(300ms)
+  expect tab.count(css("dialog[open]")) == 0
+  expect tab.texts(css("#hold, #total")) == ["Paused. Hold to go on", "£0"]
+}
+
 test "opening the help in the middle of a hold costs no flinch" {
   set_time_limit(120s)
   tab = open_game()
