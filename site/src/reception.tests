@@ -45,13 +45,15 @@ fn badges(tab: BrowserTab) -> List<Text> {
 
 test "a better bill replaces the best for its own appointment, and for no other" {
   set_time_limit(10m)
+  place = each(2, 3)
   tab = open_game()
   tab.store(:local, "records", `{"best":{"checkup":9001,"toffee":9002,"knight":9003}}`)
-  tab.click(css("[role=tab]:nth-of-type(2)"))
-  total = hold_to_the_end(tab)
-  expect badges(tab) == ["best £9,001", "best {total}", "best £9,003"]
+  tab.click(css("[role=tab]:nth-of-type({place})"))
+  var expected: List<Text> = ["best £9,001", "best £9,002", "best £9,003"]
+  expected[place - 1] = "best {hold_to_the_end(tab)}"
+  expect badges(tab) == expected
   tab.reload()
-  expect badges(tab) == ["best £9,001", "best {total}", "best £9,003"]
+  expect badges(tab) == expected
 }
 
 test "a worse bill leaves the best alone, and so does a visit that's given up" {

@@ -43,3 +43,16 @@ test "flinches too small to break anything cost more than par in tea" {
 
 expect [35, 36, 70, 71, 140, 141].map(total => Appointment.checkup.verdict(total))
   == [:model, :brave, :brave, :handful, :handful, :disaster]
+
+expect [60, 61, 120, 121, 240, 241].map(total => Appointment.toffee.verdict(total))
+  == [:model, :brave, :brave, :handful, :handful, :disaster]
+
+expect Appointment.all.map(appointment => appointment.next) == [some(:toffee), some(:knight), none]
+
+test "each appointment has worse teeth, fewer tools to hand and more to break" {
+  visits = Appointment.all.map(appointment => appointment.begin(0))
+  expect visits.map(begun => begun.teeth.count(tooth => not tooth.is_sound())) == [3, 5, 8]
+  expect visits.map(begun => begun.room.in_reach.size) == [4, 2, 1]
+  expect visits.map(begun => begun.room.objects.size) == [11, 13, 15]
+  expect visits.map(begun => begun.room.has_light) == [true, true, false]
+}
