@@ -16,6 +16,8 @@ test "discomfort builds while Space is held, and goes when it's let go" {
 
   // That's 35 ticks of leaning in, at 0.1% each, and about 69 of scaling, at 0.16%.
   expect discomfort(tab) == 14 and tab.is_visible("Let go to flinch")
+  expect tab.attribute(css(".track div"), "style") == "width: 14%;"
+  expect tab.attribute(css(".current div"), "style") == "width: 19%;"  // That's 69 ticks of 350.
   tab.key_up("space")
   wait(50ms)
   expect discomfort(tab) == 0 and tab.is_visible("Hold still")
@@ -77,7 +79,7 @@ test "a touch that's canceled pauses too" {
   expect discomfort(tab) > 0 and tab.is_visible("Paused. Hold to go on")
 }
 
-test "a key that's still repeating after an interruption doesn't end the pause" {
+test "a key that's still repeating doesn't end a pause, and nor does a right click" {
   set_time_limit(120s)
   tab = open_tab("/")
   tab.key_down("space")
@@ -86,6 +88,7 @@ test "a key that's still repeating after an interruption doesn't end the pause" 
   tab.show()
   tab.key_repeat("space")
   tab.key_up("space")
+  tab.right_click(css("#hold"))
   wait(200ms)
   expect tab.is_visible("Paused. Hold to go on") and tab.texts(css("#total")) == ["£0"]
 }

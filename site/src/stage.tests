@@ -1,6 +1,7 @@
 import math { tau }
 import test_tabs { BrowserTab, becomes_true, css, open_tab, wait }
 import ./helpers { burst_at_the_jars, color_in_room, open_game }
+import ./rules/objects { Object }
 
 with test_tabs
 
@@ -18,6 +19,48 @@ test "each tooth is drawn with its own ailment" {
   (sound, tartar, stain, cavity) = ("#ffffff", "#7f8f3a", "#e2be4a", "#3b2a26")
   expect [160, 198, 238, 276].map(x => color_in_room(tab, x, 452)) == [sound, tartar, sound, stain]
   expect [166, 200, 236, 270].map(x => color_in_room(tab, x, 520)) == [sound, sound, cavity, sound]
+}
+
+test "each object is drawn where the rules have it" {
+  set_time_limit(120s)
+  tab = open_game()
+  tab.click("The toffee cart")
+  wait(200ms)
+
+  // Each has a point near its middle that's one flat color. The vase and mirror are tested below.
+  samples = [
+    (Object.spittoon, 0, 0, "#f7f4ee"),
+    (Object.fern, 0, 0, "#5fa860"),
+    (Object.teapot, 0, 0, "#ee9fae"),
+    (Object.fishbowl, 0, 23, "#8fd0ee"),
+    (Object.bust, 0, 0, "#f7f4ee"),
+    (Object.cotton, 0, 0, "#ffffff"),
+    (Object.mouthwash, 0, 0, "#f277a8"),
+    (Object.lollipops, 8, 7, "#f4c542"),
+    (Object.leeches, 13, -5, "#b9d67a"),
+    (Object.spare_teeth, -8, 11, "#ffffff"),
+    (Object.diploma, 0, -14, "#fff8e8"),
+    (Object.clock, 0, 0, "#fff8e8"),
+    (Object.crocodile, 0, 0, "#6da55b"),
+  ]
+  for (object, across, down, color) in samples {
+    expect (object, color_in_room(tab, object.x + across, object.y + down)) == (object, color)
+  }
+}
+
+test "a pinch is announced by the tail, until it has come" {
+  set_time_limit(120s)
+  tab = open_game()
+  tab.key_down("space")
+
+  // Scaling pinches after 2.1 seconds, and the warning comes 0.8 before that.
+  var is_shown = List<Bool>()
+  for pause in [1100ms, 500ms, 800ms] {
+    wait(pause)
+    is_shown.push(color_in_room(tab, 548, 528) == "#ffe14d")
+  }
+
+  expect is_shown == [false, true, false]
 }
 
 test "a flinch takes the jars off the shelf, and leaves a mended tooth white" {
@@ -75,9 +118,11 @@ test "the wedge and the tail point at what the page says would be hit" {
   // whichever frame this catches. That's red over the wall's darker stripe.
   expect becomes_true(6s, () => tab.texts(css("#forecast")) == ["£14 in the way"])
   expect color_toward(tab, 28, 295) == "#d0a696"
+  expect tab.count(css("#forecast.danger")) == 1
 
   // Once it has passed the lollipops, it covers 21 to 28 degrees, and is about 430 long.
   expect becomes_true(1s, () => tab.texts(css("#forecast")) == ["Fetch the drill!"])
+  expect tab.count(css("#forecast.success")) == 1
   now = around.map(((degrees, distance)) => color_toward(tab, degrees, distance))
   expect List.filled_by(around.size, i => now[i] != bare[i])
     == [false, true, true, true, false, false]
@@ -101,4 +146,5 @@ test "the knight's room has its vase, and is gloomy because the lamp faces the c
   // These are the wall's and the vase's colors, a quarter of the way to the gloom's #1e1846.
   // The canvas blends in 8 bits, which takes the wall's green of 177.75 down to 177.
   expect color_in_room(tab, 8, 100) == "#a3b1b0" and color_in_room(tab, 1052, 181) == "#c1bdc4"
+  expect color_in_room(tab, 1125, 335) == "#b4bdcb"  // The mirror's #e6f5f7 dims in that way too.
 }
