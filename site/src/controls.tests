@@ -104,3 +104,23 @@ test "slow frames slow the game, and don't skip ahead to an outburst" {
   // Ten frames of a tenth of a second each are 35 ticks of leaning in, and 64 of scaling.
   expect discomfort(tab) == 13 and tab.texts(css("#total")) == ["£0"]
 }
+
+test "letting go is a flinch, even if the next press comes before the next frame" {
+  set_time_limit(120s)
+  tab = open_tab("/")
+  tab.set_frame_rate(12)
+  tab.key_down("space")
+  wait(1s)
+  tab.key_up("space")
+  tab.key_down("space")
+  wait(300ms)
+  expect discomfort(tab) == 0 and tab.texts(css("#total")) == ["£4"]
+}
+
+test "a click that's over within one frame is a flinch too, and she says to keep pressing" {
+  set_time_limit(120s)
+  tab = open_tab("/")
+  tab.click("Hold still")
+  wait(300ms)
+  expect tab.texts(css("#total")) == ["£4"] and tab.has_text(css(".remark"), "keep pressing")
+}
