@@ -1,15 +1,12 @@
 // The visit in progress, the buttons that hold it still, and the clock that moves it on.
 import storage
+import ./chair { Chair, Grip }
 import ./remarks
 import ./rules/appointments { Appointment }
 import ./rules/lash { unbearable }
 import ./rules/records { Records }
 import ./rules/visit { Visit, ticks_per_second }
-import ./scene { Scene }
 import ./sound
-
-// The manticore holds still for as long as any key or finger is down.
-pub type Grip = key(Text) | pointer(Int)
 
 const tick_ms = 1000.0 / F64(ticks_per_second)
 
@@ -17,14 +14,14 @@ const tick_ms = 1000.0 / F64(ticks_per_second)
 const longest_frame_ms = 100.0
 
 pub var appointment = Appointment.checkup
-pub var scene = Scene(Appointment.checkup.begin(Random.below(1000)))
-pub var is_paused = false
-var grips = Set<Grip>()
+var chair = Chair(Appointment.checkup.begin(Random.below(1000)))
 
 live saved = storage.slot("records", Records {})
 
 pub live best_bills = @saved.value
-pub live is_held = @grips.size > 0
+pub live scene = @chair.scene
+pub live is_paused = @chair.is_paused
+pub live is_held = @chair.is_held()
 pub live is_over = @scene.visit.phase is :over
 pub live is_under_way = not @is_over and (@scene.visit.flinches > 0 or @scene.visit.discomfort > 0)
 pub live bill = @scene.visit.bill()
@@ -36,34 +33,27 @@ pub live discomfort_percent = @scene.visit.discomfort * 100 / unbearable
 
 pub fn begin(chosen: Appointment) {
   @appointment = chosen
-  @scene = Scene(chosen.begin(Random.below(1000)))
-  @grips = Set()
-  @is_paused = false
+  @chair = Chair(chosen.begin(Random.below(1000)))
 }
 
 pub fn hold(grip: Grip) {
-  _ = @grips.add(grip)
-  @is_paused = false
+  @chair.hold(grip)
   sound.wake()
 }
 
 pub fn let_go(grip: Grip) {
-  _ = @grips.swap_remove(grip)
+  if @chair.let_go(grip) is some(event) { sound.announce(event) }
 
   // On a touch screen, it's lifting the finger that allows sound.
   sound.wake()
 }
 
-// A hold that's cut off, as by another window, wasn't let go. So it waits for the next press.
-pub fn interrupt() {
-  if @is_held and @scene.visit.phase is :holding(_) { @is_paused = true }
-  @grips = Set()
-}
+pub fn interrupt() { @chair.interrupt() }
 
 fn tick() {
   if @scene.is_on_stroke() and @procedure is some(procedure) { sound.play_stroke(procedure) }
-  event = @scene.step(@is_held) else return
-  if event is :ended { save_bill(@appointment, @scene.visit) }
+  event = @chair.tick() else return
+  if event is :ended { save_bill(@appointment, @chair.scene.visit) }
   sound.announce(event)
 }
 

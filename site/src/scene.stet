@@ -44,7 +44,7 @@ pub fn Scene.is_on_stroke(self) -> Bool {
 }
 
 // The visit after one step, and what happened in it.
-fn stepped(take visit: Visit, is_held: Bool) -> (Visit, Event?) {
+pub fn stepped(take visit: Visit, is_held: Bool) -> (Visit, Event?) {
   event = visit.step(is_held)
   (visit, event)
 }

@@ -1,0 +1,89 @@
+// A visit, and the keys and fingers that hold it still. This is all that the player can do to it.
+import ./rules/visit { Event, Visit }
+import ./scene { Scene }
+
+// The manticore holds still for as long as any key or finger is down.
+pub type Grip = key(Text) | pointer(Int)
+
+pub type Chair {
+  pub readonly scene: Scene,
+  pub readonly is_paused: Bool = false,
+  grips: Set<Grip> = Set(),
+}
+  // A hold never outlasts the player's grip on it, however briefly, unless the game is paused.
+  claim if @is_holding() { @is_held() or @is_paused }
+  claim not (@is_held() and @is_paused)
+
+pub fn Chair.new(take visit: Visit) -> Chair {
+  proved require visit.phase is :resting
+  claim identical(result.scene.visit, visit) and not result.is_held() and not result.is_paused
+
+  Chair { scene: Scene(visit) }
+}
+
+pub fn Chair.is_held(self) -> Bool { @grips.size > 0 }
+
+fn Chair.is_holding(self) -> Bool { @scene.visit.phase is :holding(_) }
+
+pub fn Chair.hold(edit self, grip: Grip) {
+  claim every other: Grip {
+    @grips.has(other) == (other == grip or old @grips.has(other))
+  }
+
+  claim not @is_paused
+
+  // A press always starts a hold when he's at rest, however soon it's over.
+  claim if old @scene.visit.phase is :resting {
+    @scene.visit.phase == :holding(0)
+      and identical(@scene.visit, scene.stepped(old @scene.visit, is_held: true).0)
+  } else {
+    identical(@scene.visit, old @scene.visit)
+  }
+
+  _ = @grips.add(grip)
+  @is_paused = false
+}
+
+pub fn Chair.let_go(edit self, grip: Grip) -> Event? {
+  claim every other: Grip {
+    @grips.has(other) == (other != grip and old @grips.has(other))
+  }
+
+  claim @is_paused == old @is_paused
+
+  // Lifting the last key or finger lets out the flinch that was pent up at that moment.
+  claim if old @is_holding() and old @is_held() and not @is_held() {
+    result is some(:flinched(lash, _))
+      and lash == old @scene.visit.pent_up()
+      and identical((@scene.visit, result), scene.stepped(old @scene.visit, is_held: false))
+  } else {
+    result is none and identical(@scene.visit, old @scene.visit)
+  }
+
+  _ = @grips.swap_remove(grip)
+  none
+}
+
+// A hold that's cut off, as by another window, wasn't let go. So it waits for the next press.
+pub fn Chair.interrupt(edit self) {
+  claim identical(@scene.visit, old @scene.visit) and not @is_held()
+
+  if @is_held() and @is_holding() { @is_paused = true }
+  @grips = Set()
+}
+
+pub fn Chair.tick(edit self) -> Event? {
+  // The clock moves the visit on by one step of the rules, unless it's paused.
+  claim if old @is_paused {
+    result is none and identical(self, old self)
+  } else {
+    identical((@scene.visit, result), scene.stepped(old @scene.visit, old @is_held()))
+  }
+
+  // He's never charged for a flinch that the player didn't let out, except for an outburst.
+  claim if result is some(:flinched(lash, _)) { lash.is_outburst() }
+  claim if result is some(:ended) { @scene.visit.phase is :over }
+
+  if @is_paused { return none }
+  @scene.step(@is_held())
+}
