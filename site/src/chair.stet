@@ -1,4 +1,5 @@
 // A visit, and the keys and fingers that hold it still. This is all that the player can do to it.
+// A press or a release takes a step of its own, since it may be over before the clock next ticks.
 import ./rules/visit { Event, Visit }
 import ./scene { Scene }
 
@@ -42,6 +43,7 @@ pub fn Chair.hold(edit self, grip: Grip) {
 
   _ = @grips.add(grip)
   @is_paused = false
+  if @scene.visit.phase is :resting { _ = @scene.step(is_held: true) }
 }
 
 pub fn Chair.let_go(edit self, grip: Grip) -> Event? {
@@ -61,7 +63,8 @@ pub fn Chair.let_go(edit self, grip: Grip) -> Event? {
   }
 
   _ = @grips.swap_remove(grip)
-  none
+  if @grips.size > 0 or @is_paused or @scene.visit.phase is not :holding(_) { return none }
+  @scene.step(is_held: false)
 }
 
 // A hold that's cut off, as by another window, wasn't let go. So it waits for the next press.

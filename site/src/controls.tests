@@ -14,10 +14,10 @@ test "discomfort builds while Space is held, and goes when it's let go" {
   tab.key_down("space")
   wait(1050ms)
 
-  // That's 35 ticks of leaning in, at 0.1% each, and about 69 of scaling, at 0.16%.
+  // That's 35 ticks of leaning in, at 0.1% each, and about 70 of scaling, at 0.16%.
   expect discomfort(tab) == 14 and tab.is_visible("Let go to flinch")
   expect tab.attribute(css(".track div"), "style") == "width: 14%;"
-  expect tab.attribute(css(".current div"), "style") == "width: 19%;"  // That's 69 ticks of 350.
+  expect tab.attribute(css(".current div"), "style") == "width: 20%;"  // That's 70 ticks of 350.
   tab.key_up("space")
   wait(50ms)
   expect discomfort(tab) == 0 and tab.is_visible("Hold still")
@@ -101,7 +101,7 @@ test "slow frames slow the game, and don't skip ahead to an outburst" {
   tab.key_down("space")
   wait(10s)
 
-  // Ten frames of a tenth of a second each are 35 ticks of leaning in, and 64 of scaling.
+  // Ten frames of a tenth of a second each are 35 ticks of leaning in, and 65 of scaling.
   expect discomfort(tab) == 13 and tab.texts(css("#total")) == ["£0"]
 }
 
