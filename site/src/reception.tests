@@ -102,3 +102,18 @@ test "Space holds still even while an appointment's tab has the focus" {
   tab.key_down("space")
   expect tab.is_visible("Let go to flinch")
 }
+
+test "a visit that's given up during its last flinch doesn't count, as the question says" {
+  set_time_limit(5m)
+  tab = open_game()
+  tab.resize(600, 900)
+  tab.key_down("space")
+  expect becomes_true(40s, () => tab.is_visible("Every tooth mended"))
+  tab.key_up("space")
+  wait(200ms)
+  tab.press("r")
+  expect tab.has_text(css("dialog"), "This visit won't count")
+  wait(2s)
+  tab.click("Leave")
+  expect badges(tab) == ["", "", ""]
+}
