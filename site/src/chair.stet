@@ -26,6 +26,11 @@ pub fn Chair.is_held(self) -> Bool { @grips.size > 0 }
 
 fn Chair.is_holding(self) -> Bool { @scene.visit.phase is :holding(_) }
 
+// The player is away, and nothing will happen until they press again.
+spec fn Chair.is_waiting(self) -> Bool {
+  not @is_held() and (@is_paused or @scene.visit.phase is :resting | :over)
+}
+
 pub fn Chair.hold(edit self, grip: Grip) {
   claim every other: Grip {
     @grips.has(other) == (other == grip or old @grips.has(other))
@@ -69,7 +74,7 @@ pub fn Chair.let_go(edit self, grip: Grip) -> Event? {
 
 // A hold that's cut off, as by another window, wasn't let go. So it waits for the next press.
 pub fn Chair.interrupt(edit self) {
-  claim identical(@scene.visit, old @scene.visit) and not @is_held()
+  claim identical(@scene.visit, old @scene.visit) and @is_waiting()
 
   if @is_held() and @is_holding() { @is_paused = true }
   @grips = Set()
@@ -82,6 +87,9 @@ pub fn Chair.tick(edit self) -> Event? {
   } else {
     identical((@scene.visit, result), scene.stepped(old @scene.visit, old @is_held()))
   }
+
+  // Behind a dialog or another window, he neither flinches nor goes home.
+  claim if old @is_waiting() { @is_waiting() and result is none }
 
   // He's never charged for a flinch that the player didn't let out, except for an outburst.
   claim if result is some(:flinched(lash, _)) { lash.is_outburst() }
