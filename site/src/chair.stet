@@ -24,7 +24,7 @@ pub fn Chair.new(take visit: Visit) -> Chair {
 
 pub fn Chair.is_held(self) -> Bool { @grips.size > 0 }
 
-fn Chair.is_holding(self) -> Bool { @scene.visit.phase is :holding(_) }
+spec fn Chair.is_holding(self) -> Bool { @scene.visit.phase is :holding(_) }
 
 // The player is away, and nothing will happen until they press again.
 spec fn Chair.is_waiting(self) -> Bool {
@@ -72,11 +72,12 @@ pub fn Chair.let_go(edit self, grip: Grip) -> Event? {
   @scene.step(is_held: false)
 }
 
-// A hold that's cut off, as by another window, wasn't let go. So it waits for the next press.
+// A hold that's cut off, as by another window, wasn't let go. So it waits for the next press, and
+// so does a flinch, which could otherwise end the visit unseen.
 pub fn Chair.interrupt(edit self) {
   claim identical(@scene.visit, old @scene.visit) and @is_waiting()
 
-  if @is_held() and @is_holding() { @is_paused = true }
+  @is_paused = @scene.visit.phase is :holding(_) | :flinching(_)
   @grips = Set()
 }
 

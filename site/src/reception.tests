@@ -117,3 +117,17 @@ test "a visit that's given up during its last flinch doesn't count, as the quest
   tab.click("Leave")
   expect badges(tab) == ["", "", ""]
 }
+
+test "staying in the middle of a flinch pauses it, and the next press plays it out" {
+  set_time_limit(120s)
+  tab = open_game()
+  tab.press("space")
+  wait(200ms)
+  tab.press("r")
+  wait(1s)
+  tab.click("Stay")
+  expect tab.texts(css("#hold, #total")) == ["Paused. Hold to go on", "£4"]
+  tab.press("space")
+  wait(1s)
+  expect tab.texts(css("#hold, #total")) == ["Hold still", "£4"]
+}
