@@ -131,3 +131,12 @@ test "staying in the middle of a flinch pauses it, and the next press plays it o
   wait(1s)
   expect tab.texts(css("#hold, #total")) == ["Hold still", "£4"]
 }
+
+test "one press of Space too many doesn't throw the bill away" {
+  set_time_limit(5m)
+  tab = open_game()
+  tab.click("Start again")
+  total = hold_to_the_end(tab)
+  tab.press("space")
+  expect tab.is_visible("Your bill for the room") and tab.texts(css("#total")) == [total]
+}
