@@ -132,11 +132,12 @@ test "staying in the middle of a flinch pauses it, and the next press plays it o
   expect tab.texts(css("#hold, #total")) == ["Hold still", "£4"]
 }
 
-test "one press of Space too many doesn't throw the bill away" {
-  set_time_limit(5m)
+test "one press of Space too many does nothing, whichever control had the focus" {
+  set_time_limit(10m)
   tab = open_game()
-  tab.click("Start again")
-  total = hold_to_the_end(tab)
+  tab.focus(each("Start again", "Turn the sound off", "How to play", "The toffee cart"))
+  _ = hold_to_the_end(tab)
+  before = tab.screen()
   tab.press("space")
-  expect tab.is_visible("Your bill for the room") and tab.texts(css("#total")) == [total]
+  expect tab.screen() == before and tab.is_focused(css(".farewell"))
 }
