@@ -100,6 +100,7 @@ canvas {
 .remark b { color: #a03c22; font-style: normal }
 
 .farewell { margin: 0.5rem 0; font-size: 1.5rem; text-align: center; text-wrap: balance }
+.farewell:focus { outline: none }
 .next-steps { display: flex; gap: 0.5rem }
 
 .next-steps button {

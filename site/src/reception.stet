@@ -41,12 +41,14 @@ pub view AppointmentTabs() {
   </tabs.Tabs>
 }
 
-// This takes the button's place. It has no buttons, so that one press too many can't skip the bill.
+// This takes the button's place, and the focus, so that one press too many can't skip the bill.
 pub view Farewell() {
   live flinches = game.scene.visit.flinches.with_noun("flinch", "flinches")
   live breakages = game.scene.visit.room.broken.size.with_noun("breakage", "breakages")
 
-  <h2 class="farewell">"A perfect smile, in {@flinches} and {@breakages}."</h2>
+  <h2 class="farewell" tabindex="-1" autofocus>
+    "A perfect smile, in {@flinches} and {@breakages}."
+  </h2>
 }
 
 pub view NextSteps() {
