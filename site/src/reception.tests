@@ -141,3 +141,15 @@ test "one press of Space too many does nothing, whichever control had the focus"
   tab.press("space")
   expect tab.screen() == before and tab.is_focused(css(".farewell"))
 }
+
+test "Space presses the next buttons, though the one that was held has gone" {
+  set_time_limit(5m)
+  tab = open_game()
+  tab.resize(600, 900)
+  tab.hover(css("#hold"))
+  tab.pointer_down()
+  expect becomes_true(40s, () => tab.is_visible("Your bill for the room"))
+  tab.pointer_up()
+  tab.press_in("Next appointment", "space")
+  expect tab.is_visible("5 teeth to go")
+}
