@@ -14,6 +14,8 @@ pub type Chair {
   // A hold never outlasts the player's grip on it, however briefly, unless the game is paused.
   claim if @is_holding() { @is_held() or @is_paused }
   claim not (@is_held() and @is_paused)
+  // The button goes when the visit ends, so its release would never be heard.
+  claim if @scene.visit.phase is :over { not @is_held() }
 
 pub fn Chair.new(take visit: Visit) -> Chair {
   proved require visit.phase is :resting
