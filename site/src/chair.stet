@@ -13,7 +13,9 @@ pub type Chair {
 }
   // A hold never outlasts the player's grip on it, however briefly, unless the game is paused.
   claim if @is_holding() { @is_held() or @is_paused }
-  claim not (@is_held() and @is_paused)
+  claim if @is_paused {
+    not @is_held() and @scene.visit.phase is :holding(_) | :flinching(_)
+  }
   // The button goes when the visit ends, so its release would never be heard.
   claim if @scene.visit.phase is :over { not @is_held() }
 
@@ -34,8 +36,10 @@ spec fn Chair.is_waiting(self) -> Bool {
 }
 
 pub fn Chair.hold(edit self, grip: Grip) {
-  claim every other: Grip {
-    @grips.has(other) == (other == grip or old @grips.has(other))
+  claim if @scene.visit.phase is not :over {
+    every other: Grip {
+      @grips.has(other) == (other == grip or old @grips.has(other))
+    }
   }
 
   claim not @is_paused
@@ -48,6 +52,7 @@ pub fn Chair.hold(edit self, grip: Grip) {
     identical(@scene.visit, old @scene.visit)
   }
 
+  if @scene.visit.phase is :over { return }
   _ = @grips.add(grip)
   @is_paused = false
   if @scene.visit.phase is :resting { _ = @scene.step(is_held: true) }
@@ -96,8 +101,13 @@ pub fn Chair.tick(edit self) -> Event? {
 
   // He's never charged for a flinch that the player didn't let out, except for an outburst.
   claim if result is some(:flinched(lash, _)) { lash.is_outburst() }
-  claim if result is some(:ended) { @scene.visit.phase is :over }
+
+  // It only takes the player's grip away when the visit ends, and never pauses or resumes.
+  claim if result is some(:ended) { @scene.visit.phase is :over } else { @grips == old @grips }
+  claim @is_paused == old @is_paused
 
   if @is_paused { return none }
-  @scene.step(@is_held())
+  event = @scene.step(@is_held())
+  if event is some(:ended) { @grips = Set() }
+  event
 }
