@@ -71,3 +71,14 @@ test "on a phone, the page fits and the button needs no scrolling" {
   button = tab.bounding_box(css("#hold"))
   expect not tab.overflows_horizontally(css("html")) and button.y + button.height <= F64(height)
 }
+
+test "the help stays open when Space, which was down before it opened, comes up" {
+  set_time_limit(120s)
+  tab = open_game()
+  tab.key_down("space")
+  wait(500ms)
+  tab.click("How to play")
+  tab.key_repeat("space")
+  tab.key_up("space")
+  expect tab.count(css("dialog[open]")) == 1
+}
