@@ -72,13 +72,23 @@ test "on a phone, the page fits and the button needs no scrolling" {
   expect not tab.overflows_horizontally(css("html")) and button.y + button.height <= F64(height)
 }
 
-test "the help stays open when Space, which was down before it opened, comes up" {
+test "a key that was already down presses nothing in a dialog, and a fresh press does" {
   set_time_limit(120s)
+  key = each("space", "enter")
   tab = open_game()
-  tab.key_down("space")
+  tab.focus("Hold still")
+  tab.key_down(key)
   wait(500ms)
-  tab.click("How to play")
-  tab.key_repeat("space")
-  tab.key_up("space")
+  tab.click(each("How to play", "Start again", "The toffee cart"))
+  tab.key_repeat(key)
   expect tab.count(css("dialog[open]")) == 1
+  tab.key_up(key)
+  expect tab.count(css("dialog[open]")) == 1
+
+  // A slow press repeats too.
+  tab.key_down(key)
+  tab.key_repeat(key)
+  tab.key_up(key)
+  expect tab.count(css("dialog[open]")) == 0
+  expect tab.texts(css("#hold, #total")) == ["Paused. Hold to go on", "£0"]
 }
