@@ -13,6 +13,7 @@ import ./toolbar { Toolbar }
 
 view Page() {
   <main
+    on.mount={controls.ignore_repeats()}
     on.keydown={
       if event.key == " " { controls.press_key(event) } else { toolbar.press_shortcut(event) }
     }

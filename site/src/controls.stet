@@ -1,4 +1,5 @@
 // The one button, and the other ways to press it.
+import browser
 import ./game
 import ./words
 
@@ -60,11 +61,20 @@ pub view HoldArea(children: view()) {
   </div>
 }
 
+// A key that's held down would press any button that got the focus meanwhile. This listens on the
+// window, since no handler on the page hears the keys in a dialog.
+pub fn ignore_repeats() {
+  window.on_keydown(
+    event => if event.repeat and event.key is " " | "Enter" { event.prevent_default() },
+    capture: true,
+  )
+}
+
 pub fn press_key(event: KeyEvent) {
-  // Once the visit is over, a fresh press of Space goes back to pressing buttons.
-  if game.is_over and not event.repeat { return }
+  // Once the visit is over, Space goes back to pressing buttons.
+  if game.is_over or event.repeat { return }
   event.prevent_default()
-  if not event.repeat { game.hold(:key(event.key)) }
+  game.hold(:key(event.key))
 }
 
 pub fn release_key(event: KeyEvent) {
