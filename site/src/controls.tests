@@ -1,4 +1,4 @@
-import test_tabs { BrowserTab, css, open_blank_tab, open_tab, wait }
+import test_tabs { BrowserTab, becomes_true, css, open_blank_tab, open_tab, wait }
 
 with test_tabs
 
@@ -65,6 +65,18 @@ test "leaving the tab pauses a hold, and the next press takes it up again" {
   tab.key_down("space")
   wait(200ms)
   expect discomfort(tab) > before
+}
+
+test "a hold pauses when the window loses the focus but stays in view" {
+  set_time_limit(120s)
+  tab = open_tab("/")
+  tab.focus("The checkup")
+  tab.key_down("space")
+  wait(500ms)
+  expect tab.is_visible("Let go to flinch")
+  tab.press("shift+tab")  // That was the page's first control, so this goes to the browser's own.
+  expect becomes_true(2s, () => tab.is_visible("Paused. Hold to go on"))
+  expect tab.texts(css("#total")) == ["£0"]
 }
 
 test "a touch that's canceled pauses too" {
