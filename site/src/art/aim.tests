@@ -115,3 +115,9 @@ test "each thing in the way is marked where it is, as good or bad" {
     == ["drill at 985.0 372.0, good", "lamp at 520.0 122.0, good"]
   expect marks_for(Outcome {}) == []
 }
+
+test "the vase isn't broken by a wedge whose corner stops short of it" {
+  lash = Lash { bearing: 294, force: 9200 }
+  expect read_slice(wedge(lash)).gap(Place { x: 1052, y: 162 }) - 36.0 > 11.0
+  expect not lash.hits(Object.vase.spot())
+}
