@@ -80,21 +80,15 @@ fn targets() -> List<(Int, Int, Int, Spot)> {
     + Fixture.all.map(fixture => (fixture.x, fixture.y, fixture.radius, fixture.spot()))
 }
 
-test "all that the wedge touches is hit, and nothing that's well clear of it" {
-  force = each(0, 1500, 3000, 4500, 6000, 7500, 9000, 9999, 10_000)
+test "all that the wedge touches is hit, and nothing else" {
+  force = each(List.filled_by(41, step => 250 * step) + [9999])
   everything = targets()
   for bearing in -180..=1320 by 3 {
     lash = Lash { bearing, force }
     drawn = read_slice(wedge(lash))
     for (x, y, radius, spot) in everything {
-      center = Place { x: F64(x), y: F64(y) }
-      gap = drawn.gap(center) - F64(radius)
-
-      // The rules square off each circle, so one that's just off a corner of the wedge is hit too.
-      is_off_a_corner = min(distance(center, drawn.first), distance(center, drawn.last))
-        < 1.42 * F64(radius) + rounding
-      if gap < -rounding { expect lash.hits(spot) }
-      if gap > rounding and not is_off_a_corner { expect not lash.hits(spot) }
+      gap = drawn.gap(Place { x: F64(x), y: F64(y) }) - F64(radius)
+      if gap.abs() > rounding { expect lash.hits(spot) == (gap < 0.0) }
     }
   }
 }
