@@ -6,23 +6,27 @@ import ./tail { Bearing }
 pub const unbearable = 10_000
 pub type Discomfort = Int where 0 <= it <= unbearable
 
-// Where something is, seen from the root of the tail. `distance` is to its near edge, and
-// `half_width` is an angle, in the same units as a bearing.
-pub data Spot { bearing: i32, distance: i32, half_width: i32 }
+type Pixels = Int where 0 <= it <= 2000
+type Angle = Int where -1800 <= it <= 1800
+
+// Where something is, seen from the root of the tail. `distance` is to its middle, and `half_width`
+// is its radius as an angle, in the same units as a bearing.
+pub data Spot { bearing: Angle, distance: Pixels, radius: Pixels, half_width: Angle }
 
 // The spot of a circle in the room.
-pub fn Spot.new(x: Int, y: Int, radius: Int) -> Spot {
+pub fn Spot.new(x: Int, y: Int, radius: Pixels) -> Spot {
   (across, up) = (F64(x) - F64(tail.root_x), F64(tail.root_y) - F64(y))
   to_center = (across * across + up * up).sqrt()
   Spot {
     bearing: tenths_of_a_degree(up.atan2(across)),
-    distance: i32((to_center - F64(radius)).round().to_int_clamped(0, 2000)),
+    distance: to_center.round().to_int_clamped(0, 2000),
+    radius,
     half_width: tenths_of_a_degree((F64(radius) / to_center).asin()),
   }
 }
 
-fn tenths_of_a_degree(radians: F64) -> i32 {
-  i32((radians * 3600.0 / tau).round().to_int_clamped(-1800, 1800))
+fn tenths_of_a_degree(radians: F64) -> Angle {
+  (radians * 3600.0 / tau).round().to_int_clamped(-1800, 1800)
 }
 
 pub data Lash { bearing: Bearing, force: Discomfort }
@@ -37,7 +41,15 @@ pub fn Lash.spread(self) -> Int {
 }
 
 pub fn Lash.hits(self, spot: Spot) -> Bool {
-  spot.distance <= @reach() and (@bearing - spot.bearing).abs() <= @spread() + spot.half_width
+  // This is how far the wedge falls short of the spot's middle, and how far to one side it passes.
+  short = max(spot.distance - @reach(), 0)
+  aside = max((@bearing - spot.bearing).abs() - @spread(), 0)
+  if short > spot.radius or aside > spot.half_width { return false }
+
+  // The spot is round, so a corner of the wedge can miss it by a little of each.
+  (along, across) = (short * spot.half_width, aside * spot.radius)
+  limit = spot.radius * spot.half_width
+  along * along + across * across <= limit * limit
 }
 
 // More discomfort never makes a flinch smaller, and a percent more always makes it longer.

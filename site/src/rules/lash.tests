@@ -1,7 +1,7 @@
 // This circle is 400 straight above the tail's root.
 const overhead = Spot(620, 120, 35)
 
-expect overhead == Spot { bearing: 900, distance: 365, half_width: 50 }
+expect overhead == Spot { bearing: 900, distance: 400, radius: 35, half_width: 50 }
 expect Spot(920, 820, 10).bearing == -450
 
 test "a lash has to reach the near edge" {
@@ -10,7 +10,7 @@ test "a lash has to reach the near edge" {
 }
 
 test "a lash hits as far to one side as to the other" {
-  hit = [802, 803, 997, 998].map(bearing => Lash { bearing, force: 5000 }.hits(overhead))
+  hit = [797, 798, 1002, 1003].map(bearing => Lash { bearing, force: 6000 }.hits(overhead))
   expect hit == [false, true, true, false]
 }
 
