@@ -8,8 +8,11 @@ import ./controls { Controls, HoldArea }
 import ./game
 import ./invoice { Invoice }
 import ./reception { AppointmentTabs, Farewell, NextSteps }
+import ./speaker { BrowserSpeaker, Speaker }
 import ./stage { Stage }
 import ./toolbar { Toolbar }
+
+with Speaker = BrowserSpeaker {}
 
 view Page() {
   <main

@@ -7,6 +7,7 @@ import ./rules/lash { unbearable }
 import ./rules/records { Records }
 import ./rules/visit { Visit, ticks_per_second }
 import ./sound
+import ./speaker
 
 const tick_ms = 1000.0 / F64(ticks_per_second)
 
@@ -38,14 +39,14 @@ pub fn begin(chosen: Appointment) {
 
 pub fn hold(grip: Grip) {
   @chair.hold(grip)
-  sound.wake()
+  speaker.wake()
 }
 
 pub fn let_go(grip: Grip) {
   if @chair.let_go(grip) is some(event) { sound.announce(event) }
 
   // On a touch screen, it's lifting the finger that allows sound.
-  sound.wake()
+  speaker.wake()
 }
 
 pub fn interrupt() { @chair.interrupt() }

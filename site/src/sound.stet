@@ -1,40 +1,16 @@
 // Every sound is a few sliding tones, made on the spot.
-import browser
 import storage
 import ./art/wreckage { fall_seconds }
 import ./rules/dentist { Procedure }
 import ./rules/lash { Lash }
 import ./rules/room { Outcome }
 import ./rules/visit { Event }
+import ./speaker { Speaker, Tone }
 
-// `from` and `to` are pitches in hertz, and the times are in seconds.
-data Tone {
-  wave: OscillatorType,
-  from: F64,
-  to: F64,
-  length: F64,
-  volume: F64 = 0.1,
-  delay: F64 = 0.0,
-}
-
-var audio: AudioContext? = none
 live mute_setting = storage.slot("muted", false)
 pub live is_muted = @mute_setting.value
 
 pub fn toggle_mute() { @mute_setting.set(not @is_muted) }
-
-// A browser only allows sound after a press, so each press calls this.
-pub action wake() {
-  overlap if running
-
-  if @audio is none and window.supports("AudioContext") { @audio = AudioContext() }
-  context = @audio else return
-
-  // If the browser refuses, the game is just as playable in silence.
-  if context.state != :running {
-    await context.resume() catch _ {}
-  }
-}
 
 pub fn announce(event: Event) {
   match event {
@@ -89,18 +65,5 @@ fn play_notes(pitches: [F64], gap: F64) {
 }
 
 fn play(tone: Tone) {
-  context = @audio else return
-  if @is_muted or context.state != :running { return }
-  start = context.current_time + tone.delay
-  end = start + tone.length
-  source = OscillatorNode(context, type: tone.wave)
-  source.frequency.set_value_at_time(tone.from, start)
-  source.frequency.exponential_ramp_to_value_at_time(tone.to, end)
-  fader = GainNode(context)
-  fader.gain.set_value_at_time(tone.volume, start)
-  fader.gain.exponential_ramp_to_value_at_time(0.001, end)
-  source.connect(fader)
-  fader.connect(context.destination)
-  source.start(start)
-  source.stop(end)
+  if not @is_muted { Speaker.play(tone) }
 }
