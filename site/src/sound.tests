@@ -1,11 +1,12 @@
 import browser
-import test_tabs
+import test_tabs { wait }
 import ./helpers { burst_at_the_jars, open_game }
 
 data QuietSpeaker {}
 
 QuietSpeaker is Speaker {
   fn play(self, _tone: Tone) {}
+  fn hush(self) {}
 }
 
 with test_tabs, Speaker = QuietSpeaker {}
@@ -37,4 +38,14 @@ test "with the sound off, nothing is played" {
   burst_at_the_jars(tab)
   tab.press("space")
   expect Speaker.play.calls.size == 0
+}
+
+test "turning the sound off cuts short what's playing, even from another tab" {
+  set_time_limit(120s)
+  tab = open_game()
+  tab.press("space")
+  expect Speaker.play.calls.size == 1 and Speaker.hush.calls.size == 0
+  if each(true, false) { tab.press("m") } else { tab.store(:local, "muted", "true") }
+  wait(50ms)
+  expect Speaker.hush.calls.size == 1
 }

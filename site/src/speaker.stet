@@ -13,9 +13,15 @@ pub data Tone {
 
 pub port Speaker {
   play(tone: Tone)
+
+  // Cuts off every tone that's sounding, or that's waiting for its delay.
+  hush()
 }
 
 var audio: AudioContext? = none
+
+// Every tone goes through this, so that they can all be cut off at once.
+var outlet: GainNode? = none
 
 // A browser only allows sound after a press, so each press calls this.
 pub action wake() {
@@ -34,6 +40,7 @@ pub data BrowserSpeaker {}
 
 pub BrowserSpeaker is Speaker {
   fn play(self, tone: Tone) { start_tone(tone) }
+  fn hush(self) { unplug() }
 }
 
 fn start_tone(tone: Tone) {
@@ -48,7 +55,19 @@ fn start_tone(tone: Tone) {
   fader.gain.set_value_at_time(tone.volume, start)
   fader.gain.exponential_ramp_to_value_at_time(0.001, end)
   source.connect(fader)
-  fader.connect(context.destination)
+  fader.connect(plug_in(context))
   source.start(start)
   source.stop(end)
+}
+
+fn plug_in(context: AudioContext) -> GainNode {
+  if @outlet is some(outlet) { return outlet }
+  fresh = GainNode(context)
+  fresh.connect(context.destination)
+  @outlet = fresh
+  fresh
+}
+
+fn unplug() {
+  if @outlet.take() is some(outlet) { outlet.disconnect() }
 }
