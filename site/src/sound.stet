@@ -12,6 +12,13 @@ pub live is_muted = @mute_setting.value
 
 pub fn toggle_mute() { @mute_setting.set(not @is_muted) }
 
+// This is a task, since the setting can also change in another tab.
+task hush {
+  run while @is_muted
+
+  Speaker.hush()
+}
+
 pub fn announce(event: Event) {
   match event {
     :flinched(lash, outcome) => play_flinch(lash, outcome)
