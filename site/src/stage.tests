@@ -148,3 +148,23 @@ test "the knight's room has its vase, and is gloomy because the lamp faces the c
   expect color_in_room(tab, 8, 100) == "#a3b1b0" and color_in_room(tab, 1052, 181) == "#c1bdc4"
   expect color_in_room(tab, 1125, 335) == "#b4bdcb"  // The mirror's #e6f5f7 dims in that way too.
 }
+
+test "an outburst shakes the room, unless less motion has been asked for, however lately" {
+  set_time_limit(120s)
+  is_reduced = each(false, true)
+  tab = open_game()
+  wait(600ms)
+  tab.set_reduced_motion(is_reduced)
+  tab.key_down("space")
+  expect becomes_true(8s, () => tab.has_text(css(".remark"), "Good grief!"))
+
+  // These two points are on either side of the edge of a stripe.
+  tab.set_frame_rate(60)
+  var seen = Set<(Text, Text)>()
+  for _ in 0..10 {
+    wait(20ms)
+    _ = seen.add((color_in_room(tab, 13, 100), color_in_room(tab, 18, 100)))
+  }
+
+  expect seen.has(("#cfe5d3", "#c6dfcc")) and (seen.size == 1) == is_reduced
+}
