@@ -19,7 +19,6 @@ pub view Stage() {
 fn animate(canvas: HTMLCanvasElement) {
   context = canvas.get_context("2d") else return
   pen = Pen { context }
-  may_shake = not Window.matches_media("(prefers-reduced-motion: reduce)")
   var painted_backdrop = backdrop.paint(canvas.width, canvas.height)
   loop {
     _ = await Window.next_frame()
@@ -27,6 +26,7 @@ fn animate(canvas: HTMLCanvasElement) {
       painted_backdrop = backdrop.paint(canvas.width, canvas.height)
     }
 
+    may_shake = not Window.matches_media("(prefers-reduced-motion: reduce)")
     scale = F64(canvas.width) / backdrop.width
     pen.at(0, 0, scale: scale, () => picture.draw(pen, painted_backdrop, game.scene, may_shake))
   }
