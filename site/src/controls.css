@@ -41,7 +41,7 @@
 }
 
 .discomfort { min-width: 0 }
-#forecast { overflow: hidden; text-overflow: ellipsis }
+#forecast, .key-hint { overflow: hidden; text-overflow: ellipsis }
 
 .track {
   height: 1.5rem;
