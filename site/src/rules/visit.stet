@@ -52,6 +52,8 @@ pub type Visit {
   claim every pub method {
     every object in old @room.broken { @room.broken.has(object) }
   }
+  // No cup of tea ever comes off the bill either.
+  claim every pub method { @flinches >= old @flinches }
   // Once he has gone home, the bill is final.
   claim every pub method {
     if old @phase is :over {
