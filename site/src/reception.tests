@@ -3,6 +3,16 @@ import ./helpers { open_game }
 
 with test_tabs
 
+// Checks that a finished bill has one line for each breakage and adds up, and returns its total.
+fn check_bill(tab: BrowserTab) -> Int {
+  items = tab.texts(css(".invoice td:first-child"))
+  total = tab.texts(css(".invoice td:last-child"))
+    .sum(amount => amount.replace("£", "").to_int() else panic("not an amount"))
+  expect Set.of(items).size == items.size and tab.texts(css("#total")) == ["£{total}"]
+  expect tab.has_text(css(".farewell"), " and {items.size - 1} breakages.")
+  total
+}
+
 test "a whole visit ends with a smile, a bill that adds up, and a record that's kept" {
   set_time_limit(5m)
   tab = open_game()
@@ -12,12 +22,9 @@ test "a whole visit ends with a smile, a bill that adds up, and a record that's 
   expect becomes_true(40s, () => tab.is_visible("Your bill for the room"))
   tab.pointer_up()
 
-  items = tab.texts(css(".invoice td:first-child"))
-  total = tab.texts(css(".invoice td:last-child"))
-    .sum(amount => amount.replace("£", "").to_int() else panic("not an amount"))
-  expect Set.of(items).size == items.size and tab.texts(css("#total")) == ["£{total}"]
-  expect items[0] == "Calming tea, 4 cups"
-  expect tab.is_visible("A perfect smile, in 4 flinches and {items.size - 1} breakages.")
+  total = check_bill(tab)
+  expect tab.texts(css(".invoice td"))[0] == "Calming tea, 4 cups"
+  expect tab.has_text(css(".farewell"), "A perfect smile, in 4 flinches and ")
   expect total > 140 and tab.count(css(".stamp.disaster")) == 1
 
   // The button went while it was held, which mustn't leave the next visit holding by itself.
@@ -35,7 +42,7 @@ fn hold_to_the_end(tab: BrowserTab) -> Text {
   tab.key_down("space")
   expect becomes_true(3m, () => tab.is_visible("Your bill for the room"))
   tab.key_up("space")
-  tab.texts(css("#total"))[0]
+  "£{check_bill(tab)}"
 }
 
 // The badge on each appointment's tab, or "" for one that has none.

@@ -31,9 +31,12 @@ test "a careful patient breaks nothing, and makes par" {
   expect played.room.broken == [] and played.bill().total <= appointment.par
 }
 
-test "never letting go costs more than twice par" {
+test "never letting go costs more than twice par, wherever the tail is at the start" {
   appointment = each(Appointment.all)
-  expect play(appointment, 1, _ => false).bill().total > 2 * appointment.par
+  var played = appointment.begin(each(1..=6))
+  for _ in 0..each(0, 150, 300, 450, 600, 750) { _ = played.step(is_held: false) }
+  while played.phase is not :over { _ = played.step(is_held: true) }
+  expect played.bill().total > 2 * appointment.par
 }
 
 test "flinches too small to break anything cost more than par in tea" {
