@@ -14,17 +14,24 @@ It's written in Stet, whose pages are experimental. It has only been tried in Ch
     stet prove --thorough
     stet test --thorough --scripts  # the page's tests need Chromium
 
+## Questions for the owner
+
+- **Should a visit survive a reload?** It doesn't, and there's no warning. Saving it would also let a player reload to take back a flinch, unless it was saved after each one.
+- **Should a pause hide the wedge?** It's left in view, so a player can pause a hold, study it and then tap to let the flinch out just there. That counts for a best bill.
+- **Should a tool beckon before it's needed?** Only those that a tooth needs next have a green halo on the wall. So the filler has none until a tooth has been drilled, though it's worth fetching sooner.
+
 ## The rules that it keeps
 
-These are **proved**, mostly about the code in site/src/rules/:
+These are **proved**, about the code in site/src/rules/, chair.stet and game.stet:
 
 - **The dentist** chooses one of this visit's teeth that still needs work, as long as there is one. She only uses the right tool, and only if it's in reach at that moment. She falls back on her beak only when no remaining tooth has its tool in reach.
 - **Her work.** Once she has leaned in, holding still below 100% always moves that tooth on. No other tooth changes, and none does at any other time. A flinch leaves every tooth just as it was. The work that's left on a tooth never grows, and a sound tooth stays sound.
-- **Holding.** At rest, the button always starts a hold. While he holds still below 100%, his discomfort rises. In the same direction, a flinch with more discomfort hits all that one with less would.
-- **A flinch** comes when a hold is let go or reaches 100%, and at no other time. It starts from where the tail is, uses up all of his discomfort, and does to the room just what was forecast. Nothing else changes the room.
+- **Holding.** At rest, a press always starts a hold, however brief it is. While he holds still below 100%, his discomfort rises. In the same direction, a flinch with more discomfort hits all that one with less would.
+- **A flinch** comes at once when the last key or finger is lifted from a hold, or when a hold reaches 100%, and at no other time. It starts from where the tail is, uses up all of his discomfort, and does to the room just what was forecast. Nothing else changes the room.
+- **An interruption** leaves the visit as it was. Until the next press, he neither flinches nor goes home.
 - **A lash** breaks every standing object that it hits, and no other. It fetches just the stray tools that it hits. She loses all the tools that she had if it hits her tray, the one in use if it's an outburst, and otherwise none. The lamp turns round just if it's hit. A lash is called harmless just if it breaks nothing, costs her no tool and doesn't turn the light away.
-- **The bill.** A visit starts with a clean one. What's broken stays broken. Each object that's broken in this visit's room is on its bill exactly once, at its own price, and no other object is. Every flinch adds one £4 cup of tea. The items add up to the total, none is negative, and no two read alike.
-- **The end.** A visit ends just when the teeth are sound and the last flinch has played out. Whatever has happened, holding on gets there. After that, the bill can't change.
+- **The bill.** A visit starts with a clean one. What's broken stays broken. Each object that's broken in this visit's room is on its bill exactly once, at its own price, and no other object is. Every flinch adds one £4 cup of tea, which stays on it. The items add up to the total, none is negative, and no two read alike.
+- **The end.** A visit ends just when the teeth are sound and the last flinch has played out. Whatever has happened, holding on gets there. After that, the bill can't change, and nothing counts as held.
 - **Best bills.** The clock only saves a bill for a visit that's over, and names the appointment being played. Noting a bill keeps the smaller one for that appointment, and leaves the others alone.
 - **Indexes and sums** in the page's own code can't go out of range.
 
@@ -32,33 +39,35 @@ The proofs **stop** here:
 
 - They take "hits" as the rules work it out. That this agrees with the picture is only tested.
 - They take the tables of prices, names, and each treatment's tool as they're written.
-- They reach the visit that the page holds, which moves by one step of the rules at a time. No proof covers the keys that feed it, what a view or the canvas shows, or the browser's storage.
+- They reach the presses, releases, interruptions and ticks that the page reports, each of which moves the visit by at most one step of the rules. No proof covers which of the browser's events are reported, what a view or the canvas shows, or the browser's storage.
+- That a finished visit is saved at all, and with its own total, is only tested.
 - They assume that the counts of ticks and flinches don't overflow, and don't rule out a panic in Stet's widgets. The one about the clock's saving rests on Stet's experimental model of a page.
 
 These are **only tested**:
 
-- Which tooth she prefers, how fast she works, the pinches and the tail's drift.
-- The wedge is drawn over just the points that the lash hits, to within a pixel and a half. All that it touches is hit, and nothing that's clear of it, except just off its corners (see below).
+- Which tooth she prefers, which treatment follows which, how fast she works and his discomfort builds, the pinches and the tail's drift.
+- The wedge is drawn over just the points that the lash hits, to within a pixel and a half. Each thing counts as a circle, and is hit just if the wedge touches that.
 - Those tables, each appointment's room and verdicts, and that a careful player can make each par without breaking anything. Never letting go doesn't make par, and nor do tiny flinches.
-- What the page shows: the bill, the chart, the gauge, some of her remarks, and sample pixels of the picture, among them the wedge, the tail and each object.
-- The keys, the pointer and touch, pausing, slow frames, and that each appointment's best bill is stored and shown.
+- What the page shows: the bill, the chart, the gauge, some of her remarks, and sample pixels of the picture, among them the wedge, the tail, each object and the shake.
+- The keys, the focus, the pointer and touch, what pauses the game, slow frames, and that each appointment's best bill is stored and shown.
+- That some of the sounds are sent to the speaker when they should be, and that turning the sound off hushes it and sends no more.
 
-**Nothing checks** the sound or that muting silences it, how the animations move, or the pause when the window loses the focus but stays in view.
+**Nothing checks** what the browser's audio makes of those tones and that hush, or how the animations move, apart from the shake.
 
 ## Where the brief was silent
 
 - Each flinch costs £4 in calming tea. Otherwise the best play would be hundreds of tiny ones.
 - With no useful tool in reach she uses her beak, so that a visit can't get stuck.
 - The last flinch still has to be let out after the last tooth is done, and it can still break things.
-- A thing is hit if its near edge is within the wedge's reach and its side is within the wedge's angle. So one that's just off a corner of the wedge, by up to 20 of the room's 1200 pixels, can be hit too. It's ringed like any other.
-- A hold that's cut off, by another window, a dialog or a canceled touch, pauses until the next press.
-- During a visit Space holds still, whichever button has the focus, unless a dialog is open. Enter presses the others.
+- A hold or a flinch that's cut off, by another window, a dialog or a canceled touch, pauses until the next press.
+- During a visit Space holds still, whichever button has the focus, unless a dialog is open. Enter presses the others. A key that was already down presses no button, and when a visit ends the focus moves to the farewell.
 - A reload starts again from the checkup. Only the best bills and the sound setting are saved.
 
 ## The code
 
 - site/src/rules/ has the game, with no vars or views. Start at `Visit.step` in visit.stet.
 - site/src/scene.stet notes when things happened, and site/src/art/ draws the picture from that alone.
+- site/src/chair.stet turns presses, releases and interruptions into steps of the visit.
 - site/src/game.stet has the state and the clock. The files beside it have the views, the words and the sound.
 
 The page uses Stet's look, data_table, tabs, dialog, tooltips, shortcuts and icons. It leaves out toasts, since Dr. Plover's caption already gives the news without covering anything. Space doesn't go through shortcuts, which hears a key go down but not come up.

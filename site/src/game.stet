@@ -1,4 +1,4 @@
-// The visit in progress, the buttons that hold it still, and the clock that moves it on.
+// The visit in progress, the best bills, and the clock.
 import storage
 import ./chair { Chair, Grip }
 import ./remarks

@@ -96,7 +96,7 @@ fn draw_loose_tool(pen: Pen, scene: Scene, tool: Tool, swing: F64) {
   })
 }
 
-// A tool that some tooth still needs has a ring that beckons.
+// A tool that some tooth needs next has a ring that beckons.
 fn draw_peg(pen: Pen, scene: Scene, tool: Tool) {
   pen.at(F64(tool.x), F64(tool.y), () => {
     radius = F64(tools.radius)
