@@ -6,7 +6,7 @@ A one-button game on a canvas. A manticore is at the dentist's, and is trying ve
 - **Let go** to flinch. His tail lashes everything in the wedge, which drifts round the room and grows with the discomfort. At 100% it bursts out anyway, far wider, and she throws her tool.
 - **Aim.** A lash breaks jars, bats a stray tool to the dentist, scatters her tray, or spins the lamp away or back. Without the tool or the light, she's slower.
 
-There are three appointments, and the browser keeps your best bill for each. R starts again, M turns the sound off, and ? shows the help.
+There are three appointments, and the browser keeps your best bill for each. R starts again, G turns the guide off, M turns the sound off, and ? shows the help.
 
 It's written in Stet, whose pages are experimental. It has only been tried in Chromium.
 
@@ -14,11 +14,14 @@ It's written in Stet, whose pages are experimental. It has only been tried in Ch
     stet prove --thorough
     stet test --thorough --scripts  # the page's tests need Chromium
 
-## Questions for the owner
+## The guide
 
-- **Should a visit survive a reload?** It doesn't, and there's no warning. Saving it would also let a player reload to take back a flinch, unless it was saved after each one.
-- **Should a pause hide the wedge?** It's left in view, so a player can pause a hold, study it and then tap to let the flinch out just there. That counts for a best bill.
-- **Should a tool beckon before it's needed?** Only those that a tooth needs next have a green halo on the wall. So the filler has none until a tooth has been drilled, though it's worth fetching sooner.
+A clear spell can be over before you've reacted to it, so the guide shows what's coming. What it shows for a moment is exactly what happens if you hold on until then and let go, and it never changes how a visit plays.
+
+- **The ribbon** by the gauge shows the next three seconds of a hold, sliding left to the mark for now. Harmful stretches are red and striped, helpful ones are green and dotted, and clear ones are plain. They're ranked as the words over the gauge are, and labeled where there's room. It also marks each pinch, the last tooth, and the outburst with the price of what that breaks.
+- **The trail** in the picture shows, in the same colors, where the middle of the wedge's far edge will go in the next second.
+- **The last chance** is a hold's last unbroken run of clear or helpful moments that lasts 0.15 s or more, before the outburst. The ribbon frames it in gold, and the words beside it count down. Three soft beats count it in: let go where a fourth would fall, 0.1 s before it ends. Once the last tooth is done there are no more beats.
+- **Playing unaided.** G or the toolbar's button turns the whole guide off and on. A visit is unaided if the guide was never on during any of its holds, paused or not. Each appointment keeps its best bill, and also its best unaided one, which its tab shows while the guide is off. A best bill from before there was a guide counts as both.
 
 ## The rules that it keeps
 
@@ -52,16 +55,17 @@ These are **only tested**:
 - The keys, the focus, the pointer and touch, what pauses the game, slow frames, and that each appointment's best bill is stored and shown.
 - That some of the sounds are sent to the speaker when they should be, and that turning the sound off hushes it and sends no more.
 
-**Nothing checks** what the browser's audio makes of those tones and that hush, or how the animations move, apart from the shake.
+What the browser's audio makes of those tones and that hush is **checked by hand**, and so is how the animations move, apart from the shake.
 
 ## Where the brief was silent
 
 - Each flinch costs £4 in calming tea. Otherwise the best play would be hundreds of tiny ones.
 - With no useful tool in reach she uses her beak, so that a visit can't get stuck.
 - The last flinch still has to be let out after the last tooth is done, and it can still break things.
-- A hold or a flinch that's cut off, by another window, a dialog or a canceled touch, pauses until the next press.
+- A hold or a flinch that's cut off, by another window, a dialog or a canceled touch, pauses until the next press. The wedge and the guide stay in view, frozen, and the visit still counts.
+- A tool on the wall only beckons when a tooth needs it next.
 - During a visit Space holds still, whichever button has the focus, unless a dialog is open. Enter presses the others. A key that was already down presses no button, and when a visit ends the focus moves to the farewell.
-- A reload starts again from the checkup. Only the best bills and the sound setting are saved.
+- A reload loses the visit, and starts again from the checkup. Only the best bills and the settings for the sound and the guide are saved.
 
 ## The code
 
