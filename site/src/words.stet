@@ -1,24 +1,25 @@
 // How the page puts things into words.
 import ./rules/dentist { Procedure }
+import ./rules/headline { Headline }
 import ./rules/room { Outcome }
 import ./rules/teeth { Treatment }
+import ./rules/tools { Tool }
 
 pub fn money(amount: Int) -> Text { "£{amount.with_commas()}" }
 
 // The most important thing that letting go would do.
 pub fn forecast(outcome: Outcome) -> Text {
-  if outcome.broken != [] {
-    return "{money(outcome.broken.sum(object => object.price))} in the way"
+  match Headline(outcome) {
+    :breakage(price) => "{money(price)} in the way"
+    :scattered => "Her tools are in the way"
+    :lamp_away => "The lamp is in the way"
+    :fetch(tools) => "Fetch the {names(tools)}!"
+    :lamp_back => "Spin the lamp back!"
+    :clear => "All clear"
   }
-
-  if outcome.scattered != [] { return "Her tools are in the way" }
-  if outcome.lamp == :spun_away { return "The lamp is in the way" }
-  if outcome.fetched != [] {
-    return "Fetch the {outcome.fetched.map(tool => tool.label).join(" and ")}!"
-  }
-
-  if outcome.lamp == :spun_back { "Spin the lamp back!" } else { "All clear" }
 }
+
+fn names(tools: [Tool]) -> Text { tools.map(tool => tool.label).join(" and ") }
 
 pub fn teeth_to_go(count: Int) -> Text {
   if count == 0 { "Every tooth mended" } else { "{count.with_noun("tooth", "teeth")} to go" }
