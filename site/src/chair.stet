@@ -1,6 +1,6 @@
 // A visit, and the keys and fingers that hold it still. This is all that the player can do to it.
 // A press or a release takes a step of its own, since it may be over before the clock next ticks.
-import ./rules/visit { Event, Visit }
+import ./rules/visit { Event, Visit, stepped }
 import ./scene { Scene }
 
 // The manticore holds still for as long as any key or finger is down.
@@ -47,7 +47,7 @@ pub fn Chair.hold(edit self, grip: Grip) {
   // A press always starts a hold when he's at rest, however soon it's over.
   claim if old @scene.visit.phase is :resting {
     @scene.visit.phase == :holding(0)
-      and identical(@scene.visit, scene.stepped(old @scene.visit, is_held: true).0)
+      and identical(@scene.visit, stepped(old @scene.visit, is_held: true).0)
   } else {
     identical(@scene.visit, old @scene.visit)
   }
@@ -69,7 +69,7 @@ pub fn Chair.let_go(edit self, grip: Grip) -> Event? {
   claim if old @is_holding() and old @is_held() and not @is_held() {
     result is some(:flinched(lash, _))
       and lash == old @scene.visit.pent_up()
-      and identical((@scene.visit, result), scene.stepped(old @scene.visit, is_held: false))
+      and identical((@scene.visit, result), stepped(old @scene.visit, is_held: false))
   } else {
     result is none and identical(@scene.visit, old @scene.visit)
   }
@@ -93,7 +93,7 @@ pub fn Chair.tick(edit self) -> Event? {
   claim if old @is_paused {
     result is none and identical(self, old self)
   } else {
-    identical((@scene.visit, result), scene.stepped(old @scene.visit, old @is_held()))
+    identical((@scene.visit, result), stepped(old @scene.visit, old @is_held()))
   }
 
   // Behind a dialog or another window, he neither flinches nor goes home.

@@ -4,7 +4,7 @@ import ./rules/lash { Lash }
 import ./rules/objects { Object }
 import ./rules/room { Outcome }
 import ./rules/tools { Tool }
-import ./rules/visit { Event, Visit, ticks_per_second }
+import ./rules/visit { Event, Visit, stepped, ticks_per_second }
 
 pub type Cue =
   | flinched
@@ -41,12 +41,6 @@ pub fn Scene.since(self, cue: Cue) -> F64 { @now() - (@cues.get(cue) else -long_
 // Whether the dentist begins a stroke of her tool on this tick.
 pub fn Scene.is_on_stroke(self) -> Bool {
   @ticks % stroke_ticks == 0 and @visit.is_dentist_working()
-}
-
-// The visit after one step, and what happened in it.
-pub fn stepped(take visit: Visit, is_held: Bool) -> (Visit, Event?) {
-  event = visit.step(is_held)
-  (visit, event)
 }
 
 pub fn Scene.step(edit self, is_held: Bool) -> Event? {

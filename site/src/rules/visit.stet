@@ -209,6 +209,12 @@ pub fn Visit.step(edit self, is_held: Bool) -> Event? {
   event
 }
 
+// The visit after one step, and what happened in it.
+pub fn stepped(take visit: Visit, is_held: Bool) -> (Visit, Event?) {
+  event = visit.step(is_held)
+  (visit, event)
+}
+
 fn Visit.respond(edit self, is_held: Bool) -> Event? {
   match @phase {
     :resting => if is_held { @phase = :holding(0) }

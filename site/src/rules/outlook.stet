@@ -1,0 +1,69 @@
+// All that lies ahead in a hold. Nothing that the player does can change that until they let go, so
+// it's worked out once, by playing a copy of the visit. Times are in ticks since the hold began.
+import ./lash { Lash, unbearable }
+import ./room { Outcome }
+import ./visit { Visit, stepped }
+
+// One moment of a hold: what letting go would do then, and how her work stands.
+pub data Glimpse { lash: Lash, outcome: Outcome, is_pinch: Bool, is_mended: Bool }
+
+spec fn Glimpse.is_of(self, visit: Visit) -> Bool {
+  @lash == visit.pent_up()
+    and some(@outcome) == visit.forecast()
+    and @is_mended == (visit.procedure() is none)
+}
+
+// There's a glimpse for each tick from the press to the outburst, and `visits` has the visit that
+// each one was taken from.
+pub type Outlook {
+  pub readonly glimpses: Frozen<List<Glimpse>>,
+  pub readonly now: Int = 0,
+  visits: ProofOnly<List<Visit>>,
+}
+  claim 0 <= @now < @glimpses.size and @visits.size == @glimpses.size
+  claim every time in 0..@glimpses.size { @glimpses[time].is_of(@visits[time]) }
+  // Each moment is what comes of holding on through the one before.
+  claim every time in 1..@glimpses.size {
+    identical(@visits[time], stepped(@visits[time - 1], is_held: true).0)
+      and @glimpses[time].is_pinch
+        == (stepped(@visits[time - 1], is_held: true).1 is some(:pinched))
+  }
+  // It goes as far as the outburst, and nothing follows that.
+  claim every time in 0..@glimpses.size {
+    @glimpses[time].lash.is_outburst() == (time == @glimpses.size - 1)
+  }
+
+// The outlook's present moment is this very visit.
+pub spec fn Outlook.is_at(self, visit: Visit) -> Bool { identical(@visits[@now], visit) }
+
+pub fn Outlook.new(visit: Visit) -> Outlook {
+  proved require visit.phase is :holding(_)
+  claim result.is_at(visit) and result.now == 0
+
+  var imagined = copy visit
+  var glimpses: List<Glimpse> = [glimpse(imagined, is_pinch: false)]
+  var visits: ProofOnly<List<Visit>> = proof_only([imagined])
+  while imagined.discomfort < unbearable {
+    event = imagined.step(is_held: true)
+    glimpses.push(glimpse(imagined, is_pinch: event is some(:pinched)))
+    visits = proof_only(visits + [imagined])
+  }
+
+  Outlook { glimpses: Frozen.of(glimpses), visits }
+}
+
+fn glimpse(visit: Visit, is_pinch: Bool) -> Glimpse {
+  proved require visit.phase is :holding(_)
+
+  outcome = visit.forecast() else panic("a hold always has a forecast")
+  Glimpse { lash: visit.pent_up(), outcome, is_pinch, is_mended: visit.procedure() is none }
+}
+
+// When the outburst comes.
+pub fn Outlook.end(self) -> Int { @glimpses.size - 1 }
+
+pub fn Outlook.advance(edit self) {
+  proved require @now < @end()
+
+  @now += 1
+}
