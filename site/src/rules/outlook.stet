@@ -1,5 +1,6 @@
 // All that lies ahead in a hold. Nothing that the player does can change that until they let go, so
 // it's worked out once, by playing a copy of the visit. Times are in ticks since the hold began.
+import ./chance { Countdown, Spell }
 import ./lash { Lash, unbearable }
 import ./room { Outcome }
 import ./visit { Visit, stepped }
@@ -17,7 +18,8 @@ spec fn Glimpse.is_of(self, visit: Visit) -> Bool {
 // each one was taken from.
 pub type Outlook {
   pub readonly glimpses: Frozen<List<Glimpse>>,
-  pub readonly now: Int = 0,
+  pub readonly last_chance: Spell?,
+  pub readonly now: Size = 0,
   visits: ProofOnly<List<Visit>>,
 }
   claim 0 <= @now < @glimpses.size and @visits.size == @glimpses.size
@@ -32,6 +34,7 @@ pub type Outlook {
   claim every time in 0..@glimpses.size {
     @glimpses[time].lash.is_outburst() == (time == @glimpses.size - 1)
   }
+  claim chance.is_last_chance(@last_chance, harm_before_outburst(@glimpses.value))
 
 // The outlook's present moment is this very visit.
 pub spec fn Outlook.is_at(self, visit: Visit) -> Bool { identical(@visits[@now], visit) }
@@ -49,7 +52,14 @@ pub fn Outlook.new(visit: Visit) -> Outlook {
     visits = proof_only(visits + [imagined])
   }
 
-  Outlook { glimpses: Frozen.of(glimpses), visits }
+  last_chance = chance.find_last(harm_before_outburst(glimpses))
+  Outlook { glimpses: Frozen.of(glimpses), last_chance, visits }
+}
+
+fn harm_before_outburst(glimpses: [Glimpse]) -> List<Bool> {
+  proved require glimpses.size > 0
+
+  glimpses[..glimpses.size - 1].map(moment => moment.outcome.is_harmful())
 }
 
 fn glimpse(visit: Visit, is_pinch: Bool) -> Glimpse {
@@ -66,4 +76,12 @@ pub fn Outlook.advance(edit self) {
   proved require @now < @end()
 
   @now += 1
+}
+
+pub fn Outlook.countdown(self) -> Countdown {
+  if @glimpses[@now].is_mended { :all_done } else { chance.countdown(@last_chance, @now) }
+}
+
+pub fn Outlook.is_on_beat(self) -> Bool {
+  not @glimpses[@now].is_mended and @last_chance is some(spell) and spell.has_beat_at(@now)
 }

@@ -45,3 +45,76 @@ test "letting go around the drill gives the bills that were foreseen" {
 
 expect Outlook(first_hold(:checkup, 0)).end() == 640
 expect Outlook(first_hold(:toffee, 0)).end() == 375
+
+// The outlook at each tick of a hold.
+fn each_tick(begun: Visit) -> List<Outlook> {
+  var outlook = Outlook(begun)
+  var all: List<Outlook> = [outlook]
+  while outlook.now < outlook.end() {
+    outlook.advance()
+    all.push(outlook)
+  }
+
+  all
+}
+
+fn beats(begun: Visit) -> List<Int> {
+  each_tick(begun).filter(outlook => outlook.is_on_beat()).map(outlook => Int(outlook.now))
+}
+
+test "the last chance is the last spell of 0.15 s or more, and three beats count it in" {
+  (appointment, seed, from, to, counted) = each(
+    (Appointment.checkup, 0, 614, 632, [472, 522, 572]),
+    (Appointment.toffee, 0, 0, 166, [6, 56, 106]),
+    (Appointment.checkup, 31, 613, 628, [468, 518, 568]),
+    (Appointment.checkup, 12, 374, 397, [237, 287, 337]),
+  )
+  begun = first_hold(appointment, seed)
+  expect Outlook(begun).last_chance == Spell { from, to } and beats(begun) == counted
+}
+
+test "a spell that's too short isn't a chance" {
+  toffee = each_tick(first_hold(:toffee, 0))
+  expect [0, 165, 166, 230, 375].map(time => toffee[time].countdown())
+    == [:open(166), :open(1), :missed, :missed, :missed]
+  expect [229, 230, 231].map(time => toffee[0].glimpses[time].outcome.is_harmful())
+    == [true, false, true]
+
+  checkup = Outlook(first_hold(:checkup, 12))
+  expect [612, 613, 626, 627].map(time => checkup.glimpses[time].outcome.is_harmful())
+    == [true, false, false, true]
+}
+
+test "a beat that would come before the press is skipped" {
+  for idle in 0..900 by 5 {
+    var visit = Appointment.knight.begin(0)
+    for _ in 0..idle { _ = visit.step(is_held: false) }
+    _ = visit.step(is_held: true)
+    end = Outlook(visit).last_chance?.to else panic("the first moments are always clear")
+    expect beats(visit) == [end - 160, end - 110, end - 60].filter(time => time >= 0)
+  }
+}
+
+// The start of each hold in a checkup where he never lets go.
+fn unbroken_holds() -> List<Visit> {
+  var visit = Appointment.checkup.begin(0), holds = List<Visit>()
+  while visit.phase is not :over {
+    _ = visit.step(is_held: true)
+    if visit.phase == :holding(0) { holds.push(visit) }
+  }
+
+  holds
+}
+
+test "a last chance can end at the outburst" {
+  second = Outlook(unbroken_holds()[1])
+  expect second.last_chance == Spell { from: 360, to: 375 } and second.end() == 375
+}
+
+test "once the last tooth is done, the count stops" {
+  fourth = unbroken_holds()[3]
+  expect beats(fourth) == [] and (Outlook(fourth).last_chance?.to else 0) > 73 + 160
+  for outlook in each_tick(fourth) {
+    expect (outlook.countdown() == :all_done) == (outlook.now >= 73)
+  }
+}
