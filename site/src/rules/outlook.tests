@@ -1,9 +1,6 @@
 import ./appointments { Appointment }
+import ./holds { first_hold, unbroken_holds }
 import ./visit { Event }
-
-fn first_hold(appointment: Appointment, seed: Int) -> Visit {
-  stepped(appointment.begin(seed), is_held: true).0
-}
 
 fn held_for(take visit: Visit, ticks: Int) -> Visit {
   for _ in 0..ticks { _ = visit.step(is_held: true) }
@@ -93,17 +90,6 @@ test "a beat that would come before the press is skipped" {
     end = Outlook(visit).last_chance?.to else panic("the first moments are always clear")
     expect beats(visit) == [end - 160, end - 110, end - 60].filter(time => time >= 0)
   }
-}
-
-// The start of each hold in a checkup where he never lets go.
-fn unbroken_holds() -> List<Visit> {
-  var visit = Appointment.checkup.begin(0), holds = List<Visit>()
-  while visit.phase is not :over {
-    _ = visit.step(is_held: true)
-    if visit.phase == :holding(0) { holds.push(visit) }
-  }
-
-  holds
 }
 
 test "a last chance can end at the outburst" {
