@@ -13,9 +13,9 @@ html, body {
   color: var(--ink);
 }
 
-/* The page is as wide as it can be while the picture and its button both fit in the window. */
+/* The page is as wide as it can be while the picture, the ribbon and the button all fit in the window. */
 main {
-  max-width: max(56rem, (100dvh - 14rem) * 5 / 3 + 22.25rem);
+  max-width: max(56rem, (100dvh - 16.5rem) * 5 / 3 + 22.25rem);
   margin: auto;
   padding: 0.75rem 1rem 1rem;
 }

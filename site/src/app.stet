@@ -11,8 +11,9 @@ import ./reception { AppointmentTabs, Farewell, NextSteps }
 import ./speaker { BrowserSpeaker, Speaker }
 import ./stage { Stage }
 import ./toolbar { Toolbar }
+import ./wobble { RandomWobble, Wobble }
 
-with Speaker = BrowserSpeaker {}
+with Speaker = BrowserSpeaker {}, Wobble = RandomWobble {}
 
 view Page() {
   <main

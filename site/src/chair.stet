@@ -1,5 +1,6 @@
 // A visit, and the keys and fingers that hold it still. This is all that the player can do to it.
 // A press or a release takes a step of its own, since it may be over before the clock next ticks.
+import ./rules/guide { Guide }
 import ./rules/visit { Event, Visit, stepped }
 import ./scene { Scene }
 
@@ -8,6 +9,7 @@ pub type Grip = key(Text) | pointer(Int)
 
 pub type Chair {
   pub readonly scene: Scene,
+  pub readonly guide: Guide,
   pub readonly is_paused: Bool = false,
   grips: Set<Grip> = Set(),
 }
@@ -18,12 +20,14 @@ pub type Chair {
   }
   // The button goes when the visit ends, so its release would never be heard.
   claim if @scene.visit.phase is :over { not @is_held() }
+  // The guide never runs ahead of the visit or falls behind it, so a pause freezes it too.
+  claim @guide.is_at(@scene.visit)
 
 pub fn Chair.new(take visit: Visit) -> Chair {
   proved require visit.phase is :resting
   claim identical(result.scene.visit, visit) and not result.is_held() and not result.is_paused
 
-  Chair { scene: Scene(visit) }
+  Chair { scene: Scene(visit), guide: Guide() }
 }
 
 pub fn Chair.is_held(self) -> Bool { @grips.size > 0 }
@@ -55,7 +59,7 @@ pub fn Chair.hold(edit self, grip: Grip) {
   if @scene.visit.phase is :over { return }
   _ = @grips.add(grip)
   @is_paused = false
-  if @scene.visit.phase is :resting { _ = @scene.step(is_held: true) }
+  if @scene.visit.phase is :resting { _ = step(edit @scene, edit @guide, is_held: true) }
 }
 
 pub fn Chair.let_go(edit self, grip: Grip) -> Event? {
@@ -76,7 +80,7 @@ pub fn Chair.let_go(edit self, grip: Grip) -> Event? {
 
   _ = @grips.swap_remove(grip)
   if @grips.size > 0 or @is_paused or @scene.visit.phase is not :holding(_) { return none }
-  @scene.step(is_held: false)
+  step(edit @scene, edit @guide, is_held: false)
 }
 
 // A hold that's cut off, as by another window, wasn't let go. So it waits for the next press, and
@@ -107,7 +111,13 @@ pub fn Chair.tick(edit self) -> Event? {
   claim @is_paused == old @is_paused
 
   if @is_paused { return none }
-  event = @scene.step(@is_held())
+  event = step(edit @scene, edit @guide, is_held: @is_held())
   if event is some(:ended) { @grips = Set() }
+  event
+}
+
+fn step(edit scene: Scene, edit guide: Guide, is_held: Bool) -> Event? {
+  event = scene.step(is_held)
+  guide.follow(scene.visit)
   event
 }

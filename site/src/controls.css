@@ -61,5 +61,5 @@
 @media (width < 36rem) or (height < 30rem) {
   .controls { grid-template-columns: 1fr }
   .discomfort { order: -1 }
-  #hold { height: 5rem }
+  #hold { height: 4.25rem }
 }

@@ -1,10 +1,12 @@
 // The one button, and the other ways to press it.
 import browser
 import ./game
+import ./preview { Preview }
 import ./words
 
 pub view Controls() {
   <div class="controls">
+    <Preview/>
     <HoldArea>
       <button
         id="hold"

@@ -8,6 +8,7 @@ import ./rules/records { Records }
 import ./rules/visit { Visit, ticks_per_second }
 import ./sound
 import ./speaker
+import ./wobble { Wobble }
 
 const tick_ms = 1000.0 / F64(ticks_per_second)
 
@@ -15,7 +16,7 @@ const tick_ms = 1000.0 / F64(ticks_per_second)
 const longest_frame_ms = 100.0
 
 pub var appointment = Appointment.checkup
-var chair = Chair(Appointment.checkup.begin(Random.below(1000)))
+var chair = Chair(Appointment.checkup.begin(Wobble.seed()))
 
 live saved = storage.slot("records", Records {})
 
@@ -30,11 +31,12 @@ pub live verdict = if @is_over { some(@appointment.verdict(@bill.total)) } else 
 pub live procedure = @scene.visit.procedure()
 pub live remark = remarks.remark(@appointment, @scene)
 pub live forecast = @scene.visit.forecast()
+pub live outlook = @chair.guide.showing()
 pub live discomfort_percent = @scene.visit.discomfort * 100 / unbearable
 
 pub fn begin(chosen: Appointment) {
   @appointment = chosen
-  @chair = Chair(chosen.begin(Random.below(1000)))
+  @chair = Chair(chosen.begin(Wobble.seed()))
 }
 
 pub fn hold(grip: Grip) {

@@ -1,4 +1,5 @@
 import test_tabs { BrowserTab, css, open_tab, wait }
+import ./wobble { Wobble }
 
 // Fewer frames make a long test quicker, and the game still runs at its full speed.
 pub fn open_game() -> BrowserTab {
@@ -21,4 +22,18 @@ pub fn color_in_room(tab: BrowserTab, x: Int, y: Int) -> Text {
   scale = tab.bounding_box(css("canvas")).width / 1200.0
   color = tab.color_at(css("canvas"), F64(x) * scale, F64(y) * scale)
   "#{color.r.hex(2)}{color.g.hex(2)}{color.b.hex(2)}"
+}
+
+// With this, every visit has the wobble of seed 0.
+pub data PlainWobble {}
+
+pub PlainWobble is Wobble {
+  fn seed(self) -> Int { 0 }
+}
+
+// Each frame is just ten ticks, so after any tenths of a second the game is at a known tick.
+pub fn open_on_the_tick() -> BrowserTab {
+  tab = open_tab("/")
+  tab.set_frame_rate(10)
+  tab
 }

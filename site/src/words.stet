@@ -1,9 +1,12 @@
 // How the page puts things into words.
+import ./rules/chance { Countdown }
 import ./rules/dentist { Procedure }
 import ./rules/headline { Headline }
+import ./rules/ribbon { Milestone }
 import ./rules/room { Outcome }
 import ./rules/teeth { Treatment }
 import ./rules/tools { Tool }
+import ./rules/visit { ticks_per_second }
 
 pub fn money(amount: Int) -> Text { "£{amount.with_commas()}" }
 
@@ -19,7 +22,43 @@ pub fn forecast(outcome: Outcome) -> Text {
   }
 }
 
+// The same in brief, for the ribbon.
+pub fn stretch(headline: Headline) -> Text {
+  match headline {
+    :breakage(price) => money(price)
+    :scattered => "tools!"
+    :lamp_away => "lamp!"
+    :fetch(tools) => names(tools)
+    :lamp_back => "lamp"
+    :clear => ""
+  }
+}
+
 fn names(tools: [Tool]) -> Text { tools.map(tool => tool.label).join(" and ") }
+
+pub fn milestone(marked: Milestone) -> Text {
+  match marked {
+    :pinch => "Pinch"
+    :last_tooth => "Last tooth"
+    :outburst(some(price)) => "Outburst {money(price)}"
+    :outburst(none) => "Outburst"
+  }
+}
+
+pub fn countdown(count: Countdown) -> Text {
+  match count {
+    :coming(ticks) => "Last chance in {seconds(ticks)}"
+    :open(ticks_left) => "Last chance: {seconds(ticks_left)} left"
+    :missed => "Brace yourself"
+    :all_done => "All done. Let go when it's clear"
+  }
+}
+
+// It's rounded up to a tenth, so it never reads 0.0.
+fn seconds(ticks: Size) -> Text {
+  tenths = ticks.ceil_div(ticks_per_second / 10)
+  "{tenths / 10}.{tenths % 10} s"
+}
 
 pub fn teeth_to_go(count: Int) -> Text {
   if count == 0 { "Every tooth mended" } else { "{count.with_noun("tooth", "teeth")} to go" }

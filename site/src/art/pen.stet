@@ -1,6 +1,7 @@
 // A thin layer over the canvas, for flat colors with an ink outline. Paths are in SVG's notation.
 import browser
 import math { tau }
+import ../rules/headline { Rating }
 
 pub const ink = "#35212b"
 pub const cream = "#fff8e8"
@@ -10,6 +11,13 @@ pub const dark_wood = "#7a4630"
 pub const steel = "#cfdae0"
 pub const red = "#d23b34"
 pub const green = "#23805a"
+
+// The guide's colors, on its ribbon and in the picture.
+pub table color_of(rating: Rating) -> Literal {
+  :harmful => "#c9302a"
+  :helpful => "#5cc98f"
+  :clear   => "#ffffff"
+}
 
 const outline_width = 3.0
 

@@ -1,4 +1,5 @@
 // What's on the ribbon: the next three seconds of a hold. Times are in ticks since the hold began.
+import ./chance { Spell }
 import ./headline { Headline }
 import ./outlook { Outlook }
 
@@ -36,6 +37,13 @@ pub fn stretches(outlook: Outlook) -> List<Stretch> {
   }
 
   found
+}
+
+// As much of the last chance as is in view.
+pub fn last_chance(outlook: Outlook) -> Spell? {
+  spell = try outlook.last_chance
+  (from, to) = (max(spell.from, outlook.now), min(spell.to, outlook.now + ribbon_ticks))
+  if from < to { Spell { from, to } } else { none }
 }
 
 pub fn marks(outlook: Outlook) -> List<Mark> {

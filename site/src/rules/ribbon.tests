@@ -48,3 +48,10 @@ test "each hold that follows an outburst has its own marks" {
   expect marks(outlook_at(holds[3], 0)) == [Mark { time: 73, milestone: :last_tooth }]
   expect marks(outlook_at(holds[3], 74)) == []
 }
+
+test "the last chance is picked out for as long as any of it is in view" {
+  begun = first_hold(:checkup, 0)
+  expect [314, 315, 400, 631, 632].map(
+    now => last_chance(outlook_at(begun, now)).map(spell => (spell.from, spell.to))
+  ) == [none, some((614, 615)), some((614, 632)), some((631, 632)), none]
+}

@@ -1,0 +1,99 @@
+import test_tabs { BrowserTab, css, wait }
+import ./helpers { PlainWobble, open_on_the_tick }
+import ./wobble { Wobble }
+
+with test_tabs, Wobble = PlainWobble {}
+
+// Where these are drawn on the ribbon, from and to, in hundredths of a second from now.
+fn places(tab: BrowserTab, selector: Str) -> List<(Int, Int)> {
+  whole = tab.bounding_box(css(".ribbon"))
+  tab.bounding_boxes(css(selector)).map(box => {
+    from = 300.0 * (box.x - whole.x) / whole.width
+    to = from + 300.0 * box.width / whole.width
+    (from.round().to_int_clamped(-999, 999), to.round().to_int_clamped(-999, 999))
+  })
+}
+
+fn flags(tab: BrowserTab) -> List<(Text, Int)> {
+  found = places(tab, ".mark")
+  names = tab.texts(css(".mark"))
+  List.filled_by(names.size, i => (names[i], found[i].0))
+}
+
+fn count_words(tab: BrowserTab) -> Text { tab.texts(css("#countdown")).join("") }
+
+test "at the press, the ribbon has the next three seconds" {
+  set_time_limit(120s)
+  tab = open_on_the_tick()
+  tab.key_down("space")
+  expect places(tab, ".stretch.clear") == [(0, 177), (233, 268)]
+  expect places(tab, ".stretch.harmful") == [(177, 233), (268, 300)]
+  expect tab.texts(css(".stretch.harmful")) == ["tools!", "lamp!"]
+  expect flags(tab) == [("Pinch", 210)] and tab.count(css(".last-chance")) == 0
+  expect count_words(tab) == "Last chance in 6.2 s"
+}
+
+test "the ribbon slides to the last chance and the outburst, and a pause freezes it" {
+  set_time_limit(120s)
+  tab = open_on_the_tick()
+  tab.key_down("space")
+  wait(4s)
+  for is_paused in [false, true] {
+    if is_paused {
+      tab.press("?")
+      tab.key_up("space")
+      wait(10s)
+      tab.click("I'll be good")
+    }
+
+    (spans, labels) = (places(tab, ".stretch"), tab.texts(css(".stretch")))
+    expect spans[spans.size - 3..] == [(177, 214), (214, 232), (232, 240)]
+    expect labels[labels.size - 3..] == ["£55", "drill", "£14"]
+    expect places(tab, ".last-chance") == [(214, 232)] and flags(tab) == [("Outburst £136", 240)]
+    expect count_words(tab) == "Last chance in 2.2 s"
+  }
+
+  tab.key_down("space")
+  wait(2200ms)
+  expect places(tab, ".last-chance") == [(0, 12)] and count_words(tab) == "Last chance: 0.2 s left"
+  tab.key_up("space")
+  expect tab.texts(css("#total")) == ["£4"] and tab.count(css(".astray")) == 0
+}
+
+test "after the last chance, the outburst costs what it was marked" {
+  set_time_limit(120s)
+  tab = open_on_the_tick()
+  tab.click("The toffee cart")
+  tab.key_down("space")
+  expect count_words(tab) == "Last chance: 1.7 s left"
+  expect places(tab, ".last-chance") == [(0, 166)] and places(tab, ".helpful")[0] == (71, 125)
+  wait(2300ms)
+  expect count_words(tab) == "Brace yourself" and places(tab, ".stretch.clear") == [(0, 1)]
+  expect flags(tab) == [("Outburst £231", 145)]
+  wait(1500ms)
+  expect tab.texts(css("#total")) == ["£235"]
+}
+
+test "between holds the ribbon is empty, and nothing moves" {
+  set_time_limit(120s)
+  tab = open_on_the_tick()
+  before = tab.bounding_boxes(css(".ribbon, .track"))
+  expect tab.count(css(".ribbon > *")) == 0 and count_words(tab) == ""
+  tab.key_down("space")
+  wait(500ms)
+  expect tab.count(css(".ribbon > *")) > 0 and tab.bounding_boxes(css(".ribbon, .track")) == before
+  tab.key_up("space")
+  expect tab.count(css(".ribbon > *")) == 0 and count_words(tab) == ""
+  expect tab.bounding_boxes(css(".ribbon, .track")) == before
+}
+
+test "a label is shown whole if there's room, and otherwise not at all" {
+  set_time_limit(120s)
+  (width, is_shown) = each((1280, true), (360, false))
+  tab = open_on_the_tick()
+  tab.resize(width, 720)
+  tab.key_down("space")
+  wait(5s)
+  stretch = tab.bounding_box(css(".helpful"))
+  expect tab.bounding_box(css(".helpful span")).overlaps(stretch) == is_shown
+}

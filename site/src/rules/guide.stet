@@ -1,0 +1,27 @@
+// The guide, which keeps up with a visit and can't change it.
+import ./outlook { Outlook }
+import ./visit { Visit }
+
+pub type Guide { outlook: Outlook? = none }
+
+pub fn Guide.new() -> Guide { Guide {} }
+
+// It has an outlook just during a hold, and that one is at this very moment of it.
+pub spec fn Guide.is_at(self, visit: Visit) -> Bool {
+  (@outlook is not none) == (visit.phase is :holding(_))
+    and if @outlook is some(ahead) { ahead.is_at(visit) }
+}
+
+// All that the page may show of what's coming.
+pub fn Guide.showing(self) -> Outlook? { @outlook }
+
+// Catches up with a visit that has just taken one step.
+pub fn Guide.follow(edit self, visit: Visit) {
+  if visit.phase is not :holding(_) {
+    @outlook = none
+  } else if edit @outlook is some(ahead) {
+    ahead.advance()
+  } else {
+    @outlook = Outlook(visit)
+  }
+}
