@@ -33,8 +33,9 @@
 }
 
 .now { align-self: center; padding: 0 0.3rem 0 0.15rem; color: var(--paper) }
-.ribbon { position: relative; flex: 1; background: #d9c7a5 }
-.ribbon > div { position: absolute; top: 0; bottom: 0 }
+.ribbon { position: relative; flex: 1; contain: size layout; background: #d9c7a5 }
+.strip { position: absolute; inset: 0; will-change: translate }
+.strip > div { position: absolute; top: 0; bottom: 0 }
 
 /* A label that doesn't fit wraps to a second line, which is out of sight. */
 .stretch {
@@ -66,7 +67,7 @@
   color: var(--ink);
 }
 
-.ribbon > .last-chance {
+.strip > .last-chance {
   top: -6px;
   bottom: -6px;
   border: solid #ffc400;
@@ -74,11 +75,11 @@
   box-shadow: 0 0 0 1px var(--ink);
 }
 
-.ribbon > .mark { top: -7px; width: 2px; background: var(--ink) }
+.strip > .mark { top: -7px; width: 2px; background: var(--ink) }
 .mark span { position: absolute; bottom: 100%; line-height: 1 }
 
 /* A pinch can come just before the outburst, so their names are on opposite sides. */
-.ribbon > .outburst { top: 0; bottom: -7px; width: 5px }
+.strip > .outburst { top: 0; bottom: -7px; width: 5px }
 .outburst span { top: 100%; bottom: auto; color: #a3221d }
 
 @media (width < 36rem) or (height < 30rem) {

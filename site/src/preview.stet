@@ -2,7 +2,7 @@
 import ./art/pen
 import ./game
 import ./rules/outlook { Outlook }
-import ./rules/ribbon { Mark, ribbon_ticks }
+import ./rules/ribbon { Mark, Stretch, ribbon_ticks }
 import ./words
 
 pub view Preview() {
@@ -23,36 +23,45 @@ pub view Preview() {
   </div>
 }
 
+// Things are placed by their time in the hold, and the whole strip slides. Moving each one in every
+// frame took the browser several times as long.
 view Future(ahead: Outlook) {
-  for stretch in ribbon.stretches(ahead) key stretch.to {
-    rating = stretch.headline.rating()
-    <div
-      class="stretch {rating.name}"
-      style.left="{percent(ahead.now, stretch.from)}%"
-      style.width="{percent(stretch.from, stretch.to)}%"
-      style.background-color={pen.color_of(rating)}
-    >
-      <span>{words.stretch(stretch.headline)}</span>
-    </div>
-  }
-  if ribbon.last_chance(ahead) is some(spell) {
-    <div
-      class="last-chance"
-      style.left="{percent(ahead.now, spell.from)}%"
-      style.width="{percent(spell.from, spell.to)}%"
-    ></div>
-  }
-  for mark in ribbon.marks(ahead) key (mark.time, mark.milestone) {
-    <Flag mark={mark} now={ahead.now}/>
-  }
+  <div class="strip" style.translate="{-percent(0, ahead.now)}%">
+    for stretch in ribbon.stretches(ahead) key stretch.to { <Band stretch={stretch}/> }
+    if ribbon.last_chance(ahead) is some(spell) {
+      <div
+        class="last-chance"
+        style.left="{percent(0, spell.from)}%"
+        style.width="{percent(spell.from, spell.to)}%"
+      ></div>
+    }
+    for mark in ribbon.marks(ahead) key (mark.time, mark.milestone) {
+      <Flag mark={mark} now={ahead.now}/>
+    }
+  </div>
+}
+
+view Band(stretch: Stretch) {
+  live rating = stretch.headline.rating()
+
+  <div
+    class="stretch {@rating.name}"
+    style.left="{percent(0, stretch.from)}%"
+    style.width="{percent(stretch.from, stretch.to)}%"
+    style.background-color={pen.color_of(@rating)}
+  >
+    <span>{words.stretch(stretch.headline)}</span>
+  </div>
 }
 
 // Its name shifts by its own share of the way along, so that it never hangs over either end.
 view Flag(mark: Mark, now: Size) {
-  live along = percent(now, mark.time)
-
-  <div class="mark" class.outburst={mark.milestone is :outburst(_)} style.left="{@along}%">
-    <span style.translate="{-@along}%">{words.milestone(mark.milestone)}</span>
+  <div
+    class="mark"
+    class.outburst={mark.milestone is :outburst(_)}
+    style.left="{percent(0, mark.time)}%"
+  >
+    <span style.translate="{-percent(now, mark.time)}%">{words.milestone(mark.milestone)}</span>
   </div>
 }
 
