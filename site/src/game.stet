@@ -40,8 +40,10 @@ pub fn begin(chosen: Appointment) {
 }
 
 pub fn hold(grip: Grip) {
+  starts_a_hold = @scene.visit.phase is :resting
   @chair.hold(grip)
   speaker.wake()
+  if starts_a_hold { count_in() }
 }
 
 pub fn let_go(grip: Grip) {
@@ -55,9 +57,16 @@ pub fn interrupt() { @chair.interrupt() }
 
 fn tick() {
   if @scene.is_on_stroke() and @procedure is some(procedure) { sound.play_stroke(procedure) }
-  event = @chair.tick() else return
+  happened = @chair.tick()
+  count_in()
+  event = happened else return
   if event is :ended { save_bill(@appointment, @chair.scene.visit) }
   sound.announce(event)
+}
+
+// This is called once for each moment of a hold, as it's reached.
+fn count_in() {
+  if @outlook is some(ahead) and ahead.is_on_beat() { sound.play_beat() }
 }
 
 fn save_bill(finished: Appointment, played: Visit) {

@@ -24,11 +24,11 @@ pub fn color_in_room(tab: BrowserTab, x: Int, y: Int) -> Text {
   "#{color.r.hex(2)}{color.g.hex(2)}{color.b.hex(2)}"
 }
 
-// With this, every visit has the wobble of seed 0.
-pub data PlainWobble {}
+// With this, every visit has the same wobble.
+pub data PlainWobble { always: Int = 0 }
 
 pub PlainWobble is Wobble {
-  fn seed(self) -> Int { 0 }
+  fn seed(self) -> Int { @always }
 }
 
 // Each frame is just ten ticks, so after any tenths of a second the game is at a known tick.

@@ -40,6 +40,9 @@ pub fn play_stroke(procedure: Procedure) {
   })
 }
 
+// One of the beats that count in the last chance.
+pub fn play_beat() { play(Tone { wave: :sine, from: 880, to: 840, length: 0.12 }) }
+
 fn play_flinch(lash: Lash, outcome: Outcome) {
   play(Tone {
     wave: :triangle,

@@ -1,6 +1,7 @@
 import browser
 import test_tabs { wait }
-import ./helpers { burst_at_the_jars, open_game }
+import ./helpers { PlainWobble, burst_at_the_jars, open_game, open_on_the_tick }
+import ./wobble { Wobble }
 
 data QuietSpeaker {}
 
@@ -48,4 +49,55 @@ test "turning the sound off cuts short what's playing, even from another tab" {
   if each(true, false) { tab.press("m") } else { tab.store(:local, "muted", "true") }
   wait(50ms)
   expect Speaker.hush.calls.size == 1
+}
+
+fn beats_heard() -> Int { times_heard(:sine, 880) }
+
+// Waits for some tenths of a second, and returns those in which there was a beat, counting from 0.
+fn tenths_with_a_beat(tenths: Int) -> List<Int> {
+  var found = List<Int>()
+  for tenth in 0..tenths {
+    before = beats_heard()
+    wait(100ms)
+    found.grow_by(beats_heard() - before, tenth)
+  }
+
+  found
+}
+
+test "three beats count in the last chance" with Wobble = PlainWobble {} {
+  set_time_limit(120s)
+  (appointment, tenths) = each(("The checkup", [47, 52, 57]), ("The toffee cart", [0, 5, 10]))
+  tab = open_on_the_tick()
+  tab.click(appointment)
+  tab.key_down("space")
+  expect tenths_with_a_beat(65) == tenths
+}
+
+test "the beats wait for a pause to end" with Wobble = PlainWobble {} {
+  set_time_limit(120s)
+  tab = open_on_the_tick()
+  tab.key_down("space")
+  wait(4s)
+  tab.press("?")
+  tab.key_up("space")
+  wait(10s)
+  tab.click("I'll be good")
+  expect beats_heard() == 0
+  tab.key_down("space")
+  expect tenths_with_a_beat(24) == [7, 12, 17]
+}
+
+test "a beat at the very press is heard, and only once" with Wobble = PlainWobble { always: 22 } {
+  set_time_limit(120s)
+  tab = open_on_the_tick()
+  tab.click("The toffee cart")
+  tab.key_down("space")
+  expect beats_heard() == 1
+  tab.hide()
+  tab.show()
+  tab.key_up("space")
+  wait(1s)
+  tab.key_down("space")
+  expect beats_heard() == 1 and tenths_with_a_beat(20) == [4, 9]
 }
