@@ -34,7 +34,7 @@
 
 .now { align-self: center; padding: 0 0.3rem 0 0.15rem; color: var(--paper) }
 .ribbon { position: relative; flex: 1; contain: size layout; background: #d9c7a5 }
-.strip { position: absolute; inset: 0; will-change: translate }
+.strip { position: absolute; inset: 0 }
 .strip > div { position: absolute; top: 0; bottom: 0 }
 
 /* A label that doesn't fit wraps to a second line, which is out of sight. */

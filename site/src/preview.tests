@@ -1,5 +1,5 @@
 import test_tabs { BrowserTab, css, wait }
-import ./helpers { PlainWobble, open_on_the_tick }
+import ./helpers { PlainWobble, color_in_room, open_on_the_tick }
 import ./wobble { Wobble }
 
 with test_tabs, Wobble = PlainWobble {}
@@ -96,4 +96,28 @@ test "a label is shown whole if there's room, and otherwise not at all" {
   wait(5s)
   stretch = tab.bounding_box(css(".helpful"))
   expect tab.bounding_box(css(".helpful span")).overlaps(stretch) == is_shown
+}
+
+// Where the wedge's far edge is at 3.85 (clear), 4.00 (harmful), 4.50 (helpful) and 4.70 (harmful).
+fn trail_colors(tab: BrowserTab) -> List<Text> {
+  [(830, 132), (891, 164), (1060, 351), (1093, 440)].map(((x, y)) => color_in_room(tab, x, y))
+}
+
+test "the trail has the ribbon's colors, goes on for a second, and is gone after the flinch" {
+  set_time_limit(120s)
+  tab = open_on_the_tick()
+  tab.key_down("space")
+  wait(100ms)
+  bare = trail_colors(tab)
+  wait(3500ms)
+  expect trail_colors(tab) == ["#ffffff", "#c9302a", "#5cc98f", bare[3]]
+  for (rating, color) in [
+    ("clear", "255, 255, 255"), ("harmful", "201, 48, 42"), ("helpful", "92, 201, 143"),
+  ] {
+    expect tab.count(css(".{rating}[style*='{color}']")) == tab.count(css(".{rating}")) > 0
+  }
+
+  tab.key_up("space")
+  wait(2s)
+  expect trail_colors(tab) == bare
 }

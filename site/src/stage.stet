@@ -28,7 +28,12 @@ fn animate(canvas: HTMLCanvasElement) {
 
     may_shake = not Window.matches_media("(prefers-reduced-motion: reduce)")
     scale = F64(canvas.width) / backdrop.width
-    pen.at(0, 0, scale: scale, () => picture.draw(pen, painted_backdrop, game.scene, may_shake))
+    pen.at(
+      0,
+      0,
+      scale: scale,
+      () => picture.draw(pen, painted_backdrop, game.scene, game.outlook, may_shake),
+    )
   }
 }
 

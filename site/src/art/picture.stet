@@ -1,5 +1,6 @@
 // The whole picture, from the back to the front.
 import browser
+import ../rules/outlook { Outlook }
 import ../scene { Scene }
 import ./aim
 import ./backdrop
@@ -9,19 +10,20 @@ import ./head
 import ./motion { shudder }
 import ./pen { Pen }
 import ./plover
+import ./trail
 import ./wreckage
 
 // A flinch shakes the room, unless the person has asked for less motion.
-pub fn draw(pen: Pen, painted_backdrop: HTMLCanvasElement, scene: Scene, may_shake: Bool) {
+pub fn draw(pen: Pen, painted_backdrop: HTMLCanvasElement, scene: Scene, ahead: Outlook?, may_shake: Bool) {
   force = if may_shake { scene.last_flinch?.lash.force else 0 } else { 0 }
   shake = F64(force) / 1000.0 * shudder(scene.since(:flinched), 50, 8)
   pen.at(shake, 0.4 * shake, () => {
     pen.context.draw_image(painted_backdrop, 0, 0, backdrop.width, backdrop.height)
-    draw_layers(pen, scene)
+    draw_layers(pen, scene, ahead)
   })
 }
 
-fn draw_layers(pen: Pen, scene: Scene) {
+fn draw_layers(pen: Pen, scene: Scene, ahead: Outlook?) {
   aim.draw_wedge(pen, scene)
   wreckage.draw(pen, scene)
   equipment.draw_lamp(pen, scene)
@@ -33,5 +35,6 @@ fn draw_layers(pen: Pen, scene: Scene) {
   plover.draw(pen, scene)
   body.draw_tail(pen, scene)
   equipment.draw_light(pen, scene)
+  if ahead is some(outlook) { trail.draw(pen, outlook) }
   aim.draw_marks(pen, scene)
 }

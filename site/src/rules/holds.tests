@@ -1,5 +1,6 @@
 // The holds that the guide's tests look at, each just after its press.
 import ./appointments { Appointment }
+import ./outlook { Outlook }
 import ./visit { Visit, stepped }
 
 pub fn first_hold(appointment: Appointment, seed: Int) -> Visit {
@@ -15,4 +16,10 @@ pub fn unbroken_holds() -> List<Visit> {
   }
 
   holds
+}
+
+pub fn outlook_at(begun: Visit, now: Int) -> Outlook {
+  var seen = Outlook(begun)
+  for _ in 0..now { seen.advance() }
+  seen
 }

@@ -1,11 +1,4 @@
-import ./holds { first_hold, unbroken_holds }
-import ./visit { Visit }
-
-fn outlook_at(begun: Visit, now: Int) -> Outlook {
-  var seen = Outlook(begun)
-  for _ in 0..now { seen.advance() }
-  seen
-}
+import ./holds { first_hold, outlook_at, unbroken_holds }
 
 fn runs(seen: Outlook) -> List<(Int, Int, Headline)> {
   stretches(seen).map(stretch => (Int(stretch.from), Int(stretch.to), stretch.headline))
