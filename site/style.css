@@ -112,6 +112,8 @@ canvas {
 }
 
 @media (width < 36rem) {
+  main > header { column-gap: 0 }
+  h1 { font-size: clamp(1rem, 4.6vw, 1.9rem) }
   [role=tablist] { order: 1; width: 100% }
   [role=tab] { flex: 1; flex-direction: column; gap: 0; height: auto; padding-inline: 0.25rem; font-size: 0.85rem }
   .remark { min-height: 4.5rem }

@@ -23,11 +23,11 @@ pub type Chair {
   // The guide never runs ahead of the visit or falls behind it, so a pause freezes it too.
   claim @guide.is_at(@scene.visit)
 
-pub fn Chair.new(take visit: Visit) -> Chair {
+pub fn Chair.new(take visit: Visit, is_guided: Bool) -> Chair {
   proved require visit.phase is :resting
   claim identical(result.scene.visit, visit) and not result.is_held() and not result.is_paused
 
-  Chair { scene: Scene(visit), guide: Guide() }
+  Chair { scene: Scene(visit), guide: Guide(is_on: is_guided) }
 }
 
 pub fn Chair.is_held(self) -> Bool { @grips.size > 0 }
@@ -90,6 +90,15 @@ pub fn Chair.interrupt(edit self) {
 
   @is_paused = @scene.visit.phase is :holding(_) | :flinching(_)
   @grips = Set()
+}
+
+pub fn Chair.turn_guide(edit self, is_on: Bool) {
+  claim @guide.is_on == is_on
+
+  // It makes no difference to the visit, and doesn't interrupt a hold.
+  claim identical(@scene, old @scene) and @grips == old @grips and @is_paused == old @is_paused
+
+  @guide.turn(is_on)
 }
 
 pub fn Chair.tick(edit self) -> Event? {

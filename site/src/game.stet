@@ -15,8 +15,11 @@ const tick_ms = 1000.0 / F64(ticks_per_second)
 // After a stall, the game slows down rather than skipping ahead into an outburst.
 const longest_frame_ms = 100.0
 
+// The setting can also change in another tab.
+live guide_setting = storage.slot("guided", true, on.outside_change: follow_guide_setting())
+
 pub var appointment = Appointment.checkup
-var chair = Chair(Appointment.checkup.begin(Wobble.seed()))
+var chair = Chair(Appointment.checkup.begin(Wobble.seed()), is_guided: @guide_setting.value)
 
 live saved = storage.slot("records", Records {})
 
@@ -31,12 +34,13 @@ pub live verdict = if @is_over { some(@appointment.verdict(@bill.total)) } else 
 pub live procedure = @scene.visit.procedure()
 pub live remark = remarks.remark(@appointment, @scene)
 pub live forecast = @scene.visit.forecast()
+pub live is_guided = @chair.guide.is_on
 pub live outlook = @chair.guide.showing()
 pub live discomfort_percent = @scene.visit.discomfort * 100 / unbearable
 
 pub fn begin(chosen: Appointment) {
   @appointment = chosen
-  @chair = Chair(chosen.begin(Wobble.seed()))
+  @chair = Chair(chosen.begin(Wobble.seed()), is_guided: @is_guided)
 }
 
 pub fn hold(grip: Grip) {
@@ -54,6 +58,13 @@ pub fn let_go(grip: Grip) {
 }
 
 pub fn interrupt() { @chair.interrupt() }
+
+pub fn toggle_guide() {
+  @chair.turn_guide(is_on: not @is_guided)
+  @guide_setting.set(@is_guided)
+}
+
+fn follow_guide_setting() { @chair.turn_guide(is_on: @guide_setting.value) }
 
 fn tick() {
   if @scene.is_on_stroke() and @procedure is some(procedure) { sound.play_stroke(procedure) }

@@ -6,6 +6,8 @@
   align-items: end;
 }
 
+.guide.off { visibility: hidden }
+
 #countdown {
   display: grid;
   align-items: center;

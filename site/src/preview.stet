@@ -5,8 +5,9 @@ import ./rules/outlook { Outlook }
 import ./rules/ribbon { Mark, Stretch, ribbon_ticks }
 import ./words
 
+// It keeps its place while it's off, so that the button doesn't move from under a finger.
 pub view Preview() {
-  <div class="guide">
+  <div class="guide" class.off={not game.is_guided}>
     <p id="countdown" class.open={game.outlook?.countdown() is some(:open(_))}>
       if game.outlook is some(ahead) { {words.countdown(ahead.countdown())} }
     </p>

@@ -1,4 +1,4 @@
-import test_tabs { BrowserTab, css, wait }
+import test_tabs { BrowserTab, becomes_true, css, wait }
 import ./helpers { PlainWobble, color_in_room, open_on_the_tick }
 import ./wobble { Wobble }
 
@@ -6,6 +6,7 @@ with test_tabs, Wobble = PlainWobble {}
 
 // Where these are drawn on the ribbon, from and to, in hundredths of a second from now.
 fn places(tab: BrowserTab, selector: Str) -> List<(Int, Int)> {
+  if tab.count(css(selector)) == 0 { return [] }
   whole = tab.bounding_box(css(".ribbon"))
   tab.bounding_boxes(css(selector)).map(box => {
     from = 300.0 * (box.x - whole.x) / whole.width
@@ -120,4 +121,52 @@ test "the trail has the ribbon's colors, goes on for a second, and is gone after
   tab.key_up("space")
   wait(2s)
   expect trail_colors(tab) == bare
+}
+
+test "the whole guide goes off and comes back, and the hold goes on meanwhile" {
+  set_time_limit(120s)
+  way = each("key", "button", "another tab")
+  tab = open_on_the_tick()
+  tab.key_down("space")
+  wait(100ms)
+  (bare, gauge) = (trail_colors(tab), tab.bounding_box(css(".track")))
+  for is_on in [false, true] {
+    match way {
+      "key" => tab.press("g")
+      "button" => tab.click(if is_on { "Turn the guide on" } else { "Turn the guide off" })
+      else => tab.store(:local, "guided", "{is_on}")
+    }
+
+    wait(if is_on { 400ms } else { 3500ms })
+    expect (trail_colors(tab) != bare) == is_on and (tab.count(css(".stretch")) > 0) == is_on
+    expect count_words(tab) == if is_on { "Last chance in 2.2 s" } else { "" }
+    expect tab.is_visible("Let go to flinch") and tab.bounding_box(css(".track")) == gauge
+  }
+}
+
+test "never letting go gives each hold its own guide, and the same bill with it on or off" {
+  set_time_limit(5m)
+  is_on = each(true, false)
+  tab = open_on_the_tick()
+  tab.resize(600, 900)
+  if not is_on { tab.press("g") }
+  tab.key_down("space")
+
+  // The holds begin at 0, 7.03, 11.41 and 19.74.
+  var seen = List<(Text, List<(Text, Int)>)>()
+  for pause in [10s, 9s, 1s, 500ms] {
+    wait(pause)
+    seen.push((count_words(tab), flags(tab)))
+  }
+
+  if is_on {
+    expect seen[0] == ("Last chance in 0.7 s", [("Outburst £80", 78)])
+    expect seen[1].1 == [("Outburst", 11)] and seen[2].1 == [("Last tooth", 47)]
+    expect seen[3].0 == "All done. Let go when it's clear"
+  } else {
+    expect seen.all(((said, marked)) => said == "" and marked.is_empty())
+  }
+
+  expect becomes_true(12s, () => tab.is_visible("Your bill for the room"))
+  expect tab.texts(css("#total")) == ["£232"]
 }

@@ -101,3 +101,15 @@ test "a beat at the very press is heard, and only once" with Wobble = PlainWobbl
   tab.key_down("space")
   expect beats_heard() == 1 and tenths_with_a_beat(20) == [4, 9]
 }
+
+test "there are no beats with the guide off, or the sound" with Wobble = PlainWobble {} {
+  set_time_limit(120s)
+  key = each("g", "m")
+  tab = open_on_the_tick()
+  tab.click("The toffee cart")
+  tab.press(key)
+  tab.key_down("space")
+  expect tenths_with_a_beat(7) == []
+  tab.press(key)
+  expect tenths_with_a_beat(7) == [3]
+}

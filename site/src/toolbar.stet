@@ -9,10 +9,11 @@ import ./rules/bill { tea_price }
 import ./sound
 import ./words { money }
 
-type Action = restart | mute | help
+type Action = restart | guide | mute | help
 
 const commands = [
   Command { id: Action.restart, label: "Start again", keys: "r" },
+  Command { id: Action.guide, label: "Guide on or off", keys: "g" },
   Command { id: Action.mute, label: "Sound on or off", keys: "m" },
   Command { id: Action.help, label: "How to play", keys: "?" },
 ]
@@ -27,6 +28,7 @@ pub fn press_shortcut(event: KeyEvent) {
 fn perform(chosen: Action) {
   match chosen {
     :restart => reception.book(game.appointment)
+    :guide => game.toggle_guide()
     :mute => sound.toggle_mute()
     :help => {
       game.interrupt()
@@ -36,10 +38,24 @@ fn perform(chosen: Action) {
 }
 
 pub view Toolbar() {
+  live guide_label = if game.is_guided { "Turn the guide off" } else { "Turn the guide on" }
   live sound_label = if sound.is_muted { "Turn the sound on" } else { "Turn the sound off" }
 
   <div class="toolbar">
     <IconButton label="Start again" does={:restart}><Icon name={icons.rotate_ccw}/></IconButton>
+    <IconButton
+      label={@guide_label}
+      does={:guide}
+      // A tap makes no click while another finger is down, so during a hold this takes its place.
+      on.touchend={
+        if game.is_held {
+          event.prevent_default()
+          perform(:guide)
+        }
+      }
+    >
+      <Icon name={if game.is_guided { icons.eye } else { icons.eye_off }}/>
+    </IconButton>
     <IconButton label={@sound_label} does={:mute}>
       <Icon name={if sound.is_muted { icons.volume_x } else { icons.volume_2 }}/>
     </IconButton>
@@ -51,8 +67,8 @@ pub view Toolbar() {
   </div>
 }
 
-view IconButton(label: Str, does: Action, children: view()) {
-  <button class="ghost icon" aria-label={label} data-tip={label} on.click={perform(does)}>
+view IconButton(label: Str, does: Action, children: view(), ...button) {
+  <button class="ghost icon" aria-label={label} data-tip={label} on.click={perform(does)} ...>
     children()
   </button>
 }

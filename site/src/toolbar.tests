@@ -1,4 +1,4 @@
-import test_tabs { css, wait }
+import test_tabs { css, open_blank_tab, wait }
 import ./helpers { open_game }
 
 with test_tabs
@@ -91,4 +91,44 @@ test "a key that was already down presses nothing in a dialog, and a fresh press
   tab.key_up(key)
   expect tab.count(css("dialog[open]")) == 0
   expect tab.texts(css("#hold, #total")) == ["Paused. Hold to go on", "£0"]
+}
+
+test "the guide starts on, and the choice is remembered" {
+  set_time_limit(120s)
+  tab = open_game()
+  expect tab.is_visible(css(".ribbon"))
+  tab.click("Turn the guide off")
+  tab.reload()
+  tab.key_down("space")
+  expect tab.is_visible("Turn the guide on") and not tab.is_visible(css(".ribbon"))
+  tab.press("g")
+  tab.key_up("space")
+  tab.reload()
+  expect tab.is_visible("Turn the guide off") and tab.is_visible(css(".ribbon"))
+}
+
+test "the guide can be turned off though the choice can't be saved" {
+  set_time_limit(120s)
+  tab = open_game()
+  tab.set_storage_full(true)
+  tab.press("g")
+  tab.click("The toffee cart")
+  expect tab.is_visible("Turn the guide on")
+}
+
+test "a second finger can turn the guide off while the first holds" {
+  set_time_limit(120s)
+  tab = open_blank_tab()
+  tab.add_touch_screen()
+  tab.visit("/")
+  tab.set_frame_rate(12)
+  tab.finger_down(css("#hold"), 20, 20)
+  wait(300ms)
+  tab.finger_down("Turn the guide off", 10, 10, finger: 2)
+  tab.finger_up(finger: 2)
+  wait(300ms)
+  expect tab.is_visible("Turn the guide on") and tab.is_visible("Let go to flinch")
+  tab.finger_up()
+  tab.tap("Turn the guide on")
+  expect tab.is_visible("Turn the guide off")
 }

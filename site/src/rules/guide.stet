@@ -2,9 +2,10 @@
 import ./outlook { Outlook }
 import ./visit { Visit }
 
-pub type Guide { outlook: Outlook? = none }
+// It has an outlook even while it's off, so that it can come on in the middle of a hold.
+pub type Guide { pub readonly is_on: Bool, outlook: Outlook? = none }
 
-pub fn Guide.new() -> Guide { Guide {} }
+pub fn Guide.new(is_on: Bool) -> Guide { Guide { is_on } }
 
 // It has an outlook just during a hold, and that one is at this very moment of it.
 pub spec fn Guide.is_at(self, visit: Visit) -> Bool {
@@ -13,7 +14,9 @@ pub spec fn Guide.is_at(self, visit: Visit) -> Bool {
 }
 
 // All that the page may show of what's coming.
-pub fn Guide.showing(self) -> Outlook? { @outlook }
+pub fn Guide.showing(self) -> Outlook? { if @is_on { @outlook } else { none } }
+
+pub fn Guide.turn(edit self, is_on: Bool) { @is_on = is_on }
 
 // Catches up with a visit that has just taken one step.
 pub fn Guide.follow(edit self, visit: Visit) {
