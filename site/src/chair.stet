@@ -22,15 +22,22 @@ pub type Chair {
   claim if @scene.visit.phase is :over { not @is_held() }
   // The guide never runs ahead of the visit or falls behind it, so a pause freezes it too.
   claim @guide.is_at(@scene.visit)
+  // A visit stops being unaided just when the guide is on during a hold, paused or not.
+  claim every pub method {
+    @is_unaided() == (old @is_unaided() and not (@guide.is_on and @is_holding()))
+  }
 
 pub fn Chair.new(take visit: Visit, is_guided: Bool) -> Chair {
   proved require visit.phase is :resting
   claim identical(result.scene.visit, visit) and not result.is_held() and not result.is_paused
+  claim result.is_unaided() and result.guide.is_on == is_guided
 
   Chair { scene: Scene(visit), guide: Guide(is_on: is_guided) }
 }
 
 pub fn Chair.is_held(self) -> Bool { @grips.size > 0 }
+
+pub fn Chair.is_unaided(self) -> Bool { not @guide.was_seen }
 
 spec fn Chair.is_holding(self) -> Bool { @scene.visit.phase is :holding(_) }
 

@@ -23,7 +23,6 @@ var chair = Chair(Appointment.checkup.begin(Wobble.seed()), is_guided: @guide_se
 
 live saved = storage.slot("records", Records {})
 
-pub live best_bills = @saved.value
 pub live scene = @chair.scene
 pub live is_paused = @chair.is_paused
 pub live is_held = @chair.is_held()
@@ -35,8 +34,14 @@ pub live procedure = @scene.visit.procedure()
 pub live remark = remarks.remark(@appointment, @scene)
 pub live forecast = @scene.visit.forecast()
 pub live is_guided = @chair.guide.is_on
+pub live is_unaided = @chair.is_unaided()
 pub live outlook = @chair.guide.showing()
 pub live discomfort_percent = @scene.visit.discomfort * 100 / unbearable
+
+// The record that goes with the way that the game is being played now.
+pub fn bill_to_beat(of: Appointment) -> Int? {
+  if @is_guided { @saved.value.best_for(of) } else { @saved.value.best_unaided(of) }
+}
 
 pub fn begin(chosen: Appointment) {
   @appointment = chosen
@@ -71,7 +76,7 @@ fn tick() {
   happened = @chair.tick()
   count_in()
   event = happened else return
-  if event is :ended { save_bill(@appointment, @chair.scene.visit) }
+  if event is :ended { save_bill(@appointment, @chair.scene.visit, is_unaided: @chair.is_unaided()) }
   sound.announce(event)
 }
 
@@ -80,12 +85,15 @@ fn count_in() {
   if @outlook is some(ahead) and ahead.is_on_beat() { sound.play_beat() }
 }
 
-fn save_bill(finished: Appointment, played: Visit) {
+fn save_bill(finished: Appointment, played: Visit, is_unaided: Bool) {
   // A bill is only saved once the visit is over, and under the appointment that was played.
   proved require played.phase is :over and finished == @appointment
 
+  // It only counts as unaided if the guide was never seen.
+  proved require is_unaided == not @chair.guide.was_seen
+
   total = played.bill().total
-  @saved.change(it => it.note(finished, total))
+  @saved.change(it => it.note(finished, total, is_unaided))
 }
 
 task keep_time {

@@ -33,9 +33,11 @@ pub view AppointmentTabs() {
   >
     view label(appointment) {
       {appointment.title}
-      if game.best_bills.best_for(appointment) is some(best) {
+      if game.bill_to_beat(appointment) is some(best) {
         " "
-        <span class="badge" class.success={best <= appointment.par}>"best {money(best)}"</span>
+        <span class="badge" class.success={best <= appointment.par}>
+          "{if game.is_guided { "best" } else { "unaided" }} {money(best)}"
+        </span>
       }
     }
   </tabs.Tabs>
@@ -45,9 +47,10 @@ pub view AppointmentTabs() {
 pub view Farewell() {
   live flinches = game.scene.visit.flinches.with_noun("flinch", "flinches")
   live breakages = game.scene.visit.room.broken.size.with_noun("breakage", "breakages")
+  live manner = if game.is_unaided { " unaided," } else { "" }
 
   <h2 class="farewell" tabindex="-1" autofocus>
-    "A perfect smile, in {@flinches} and {@breakages}."
+    "A perfect smile,{@manner} in {@flinches} and {@breakages}."
   </h2>
 }
 

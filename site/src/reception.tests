@@ -160,3 +160,75 @@ test "Space presses the next buttons, though the one that was held has gone" {
   tab.press_in("Next appointment", "space")
   expect tab.is_visible("5 teeth to go")
 }
+
+// The checkup's badge with the guide on, and then off.
+fn both_badges(tab: BrowserTab) -> List<Text> {
+  if tab.is_visible("Turn the guide on") { tab.press("g") }
+  guided = badges(tab)[0]
+  tab.press("g")
+  [guided, badges(tab)[0]]
+}
+
+test "a best from before the guide counts as both, and a guided visit only beats one" {
+  set_time_limit(5m)
+  tab = open_game()
+  tab.store(:local, "records", `{"best":{"checkup":9001}}`)
+  tab.reload()
+  expect both_badges(tab) == ["best £9,001", "unaided £9,001"]
+  tab.press("g")
+  expected: List<Text> = ["best {hold_to_the_end(tab)}", "unaided £9,001"]
+  expect both_badges(tab) == expected
+  tab.reload()
+  expect both_badges(tab) == expected
+}
+
+test "turning the guide on and off between holds leaves a visit unaided" {
+  set_time_limit(5m)
+  tab = open_game()
+  tab.press("g")
+  tab.press("space")
+  for pause in [100ms, 1s] {  // That's during the flinch, and then at rest.
+    wait(pause)
+    tab.press("g")
+    wait(100ms)
+    tab.press("g")
+  }
+
+  total = hold_to_the_end(tab)
+  expect tab.has_text(css(".farewell"), "A perfect smile, unaided, in ")
+  expect both_badges(tab) == ["best {total}", "unaided {total}"]
+}
+
+test "a glimpse of the guide during a hold, even a paused one, sets no unaided best" {
+  set_time_limit(10m)
+  way = each("holding", "paused", "paused, from another tab")
+  tab = open_game()
+  tab.press("g")
+  tab.key_down("space")
+  wait(300ms)
+  if way != "holding" {
+    tab.hide()
+    tab.show()
+  }
+
+  for is_on in [true, false] {
+    if way.contains("tab") { tab.store(:local, "guided", "{is_on}") } else { tab.press("g") }
+    expect becomes_true(1s, () => tab.is_visible(css(".ribbon")) == is_on)
+  }
+
+  tab.key_up("space")
+  total = hold_to_the_end(tab)
+  expect tab.has_text(css(".farewell"), "A perfect smile, in ")
+  expect both_badges(tab) == ["best {total}", ""]
+}
+
+test "starting again with the guide off begins a visit that's unaided" {
+  set_time_limit(5m)
+  tab = open_game()
+  tab.press("space")
+  tab.press("g")
+  tab.press("r")
+  tab.click("Leave")
+  total = hold_to_the_end(tab)
+  expect tab.has_text(css(".farewell"), "unaided") and badges(tab) == ["unaided {total}", "", ""]
+}
