@@ -43,17 +43,22 @@ h1 {
 
 [role=tablist] { gap: 0.25rem; margin: 0; border: none; box-shadow: none }
 
+/* A best bill goes under its title, or three of them would push the header on to a second line. */
 [role=tab] {
-  padding: 0.25rem 0.75rem;
+  flex-direction: column;
+  justify-content: center;
+  gap: 0;
+  height: 2.75rem;
+  padding: 0 0.75rem;
   border: none;
   border-radius: 0.75rem;
   box-shadow: none;
   color: var(--ink);
-  font: bold 1rem var(--font-heading);
+  font: bold 1rem / 1.15 var(--font-heading);
 }
 
 [role=tab][aria-selected=true] { background: var(--ink); color: var(--paper) }
-[role=tab] .badge { background: var(--paper); font-family: var(--font-sans) }
+[role=tab] .badge { padding-block: 0; line-height: 1.3; background: var(--paper); font-family: var(--font-sans) }
 
 .surgery {
   margin: 0;
@@ -113,9 +118,9 @@ canvas {
 
 @media (width < 36rem) {
   main > header { column-gap: 0 }
-  h1 { font-size: clamp(1rem, 4.6vw, 1.9rem) }
+  h1 { font-size: clamp(1rem, 4.6vw, 1.9rem); line-height: 1.1; white-space: normal }
   [role=tablist] { order: 1; width: 100% }
-  [role=tab] { flex: 1; flex-direction: column; gap: 0; height: auto; padding-inline: 0.25rem; font-size: 0.85rem }
+  [role=tab] { flex: 1; padding-inline: 0.25rem; font-size: 0.85rem }
   .remark { min-height: 4.5rem }
 }
 
@@ -126,8 +131,8 @@ canvas {
 
 /* On a phone that's held sideways, the button goes beside the picture. */
 @media (height < 30rem) and (orientation: landscape) {
-  h1 { font-size: 1.15rem }
+  h1 { font-size: 1.15rem; line-height: 1.1; white-space: normal }
   [role=tab], .remark { font-size: 0.85rem }
   .surgery { grid-template-columns: minmax(0, 1fr) }
-  .chair-side { grid-template-columns: min(65%, (100dvh - 7.5rem) * 5 / 3) 1fr; align-items: center }
+  .chair-side { grid-template-columns: min(65%, (100dvh - 8rem) * 5 / 3) 1fr; align-items: center }
 }

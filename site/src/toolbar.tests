@@ -132,3 +132,28 @@ test "a second finger can turn the guide off while the first holds" {
   tab.tap("Turn the guide on")
   expect tab.is_visible("Turn the guide off")
 }
+
+test "the picture, the ribbon and the button are in view together, with every best bill showing" {
+  set_time_limit(120s)
+  tab = open_blank_tab()
+  if each(false, true) { tab.add_touch_screen() }
+  tab.visit("/")
+  tab.set_frame_rate(12)
+  tab.store(
+    :local,
+    "records",
+    each(`{"best":{"checkup":232,"toffee":461,"knight":688}}`, `{"aided":{"checkup":232}}`),
+  )
+  for (width, height) in [(1280, 720), (360, 640), (800, 390)] {
+    tab.resize(width, height)
+    expect not tab.overflows_horizontally(css("html"))
+    parts = tab.bounding_boxes(css(".stage, .ribbon, #hold"))
+    expect parts.size == 3 and parts.all(part => part.y + part.height <= F64(height))
+
+    // The badges change with the guide, which mustn't move the button.
+    tab.press("g")
+    expect tab.bounding_box(css("#hold")) == parts[2]
+    expect not tab.overflows_horizontally(css("html"))
+    tab.press("g")
+  }
+}
