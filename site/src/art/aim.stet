@@ -10,7 +10,11 @@ import ./pen { Pen, cream, green, ink, red }
 // One thing in a lash's way.
 data Mark { center: Point, radius: Int, label: Text, color: Text }
 
-fn marks_for(outcome: Outcome) -> List<Mark> {
+// This is the middle of Dr. Plover's coat. She leans a little to each side of it.
+const dentist = Point(462, 432)
+const dentist_radius = 40
+
+fn marks_for(lash: Lash, outcome: Outcome) -> List<Mark> {
   var marks = outcome.broken.map(object => Mark {
     center: Point(object.x, object.y),
     radius: object.radius,
@@ -27,7 +31,17 @@ fn marks_for(outcome: Outcome) -> List<Mark> {
     })
   }
 
-  if outcome.scattered != [] { marks.push(fixture_mark(:tray, "tools!", red)) }
+  if outcome.scattered.first() is some(tool) {
+    // If the tray isn't hit, it's an outburst that makes her throw the tool in her wing.
+    marks.push(
+      if lash.hits(Fixture.tray.spot()) {
+        fixture_mark(:tray, "tools!", red)
+      } else {
+        Mark { center: dentist, radius: dentist_radius, label: "{tool.label}!", color: red }
+      }
+    )
+  }
+
   match outcome.lamp {
     :spun_away => marks.push(fixture_mark(:lamp, "lamp!", red))
     :spun_back => marks.push(fixture_mark(:lamp, "lamp", green))
@@ -68,11 +82,11 @@ pub fn draw_wedge(pen: Pen, scene: Scene) {
 
 pub fn draw_marks(pen: Pen, scene: Scene) {
   if scene.last_flinch is some(flinch) {
-    draw_aftermath(pen, flinch.outcome, scene.since(:flinched))
+    draw_aftermath(pen, marks_for(flinch.lash, flinch.outcome), scene.since(:flinched))
   }
 
   outcome = scene.visit.forecast() else return
-  marks = marks_for(outcome)
+  marks = marks_for(scene.visit.pent_up(), outcome)
   for mark in marks {
     radius = F64(mark.radius) + 6.0
     pen.line(
@@ -97,9 +111,9 @@ pub fn draw_marks(pen: Pen, scene: Scene) {
 }
 
 // The labels float up from what was hit, and fade.
-fn draw_aftermath(pen: Pen, outcome: Outcome, time: F64) {
+fn draw_aftermath(pen: Pen, marks: [Mark], time: F64) {
   if time > 1.4 { return }
-  for index, mark in marks_for(outcome) {
+  for index, mark in marks {
     rise = (20.0 + 28.0 * F64(index % 2)) * ease_out(time, 0.8)
     pen.at(mark.center.x, mark.center.y - rise, opacity: (1.4 - time) / 0.4, () => {
       pen.write(mark.label, 0, 0, 36, color: mark.color, halo: cream)

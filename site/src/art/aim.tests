@@ -2,6 +2,7 @@
 // the rules hit. They use none of the game's own geometry to do it.
 import ../rules/lash { Discomfort, Spot }
 import ../rules/objects { Object }
+import ../rules/room { Room }
 import ../rules/tail { Bearing }
 import ../rules/tools { Tool }
 
@@ -98,16 +99,29 @@ fn describe(mark: Mark) -> Text {
 }
 
 test "each thing in the way is marked where it is, as good or bad" {
+  at_the_tray = Lash { bearing: 1290, force: 5000 }
   harm = Outcome { broken: [:vase, :fern], scattered: [:brush], lamp: :spun_away }
-  expect marks_for(harm).map(describe) == [
+  expect marks_for(at_the_tray, harm).map(describe) == [
     "£120 at 1052.0 162.0, bad",
     "£18 at 1010.0 640.0, bad",
     "tools! at 436.0 296.0, bad",
     "lamp! at 520.0 122.0, bad",
   ]
-  expect marks_for(Outcome { fetched: [:drill], lamp: :spun_back }).map(describe)
+  expect marks_for(at_the_tray, Outcome { fetched: [:drill], lamp: :spun_back }).map(describe)
     == ["drill at 985.0 372.0, good", "lamp at 520.0 122.0, good"]
-  expect marks_for(Outcome {}) == []
+  expect marks_for(at_the_tray, Outcome {}) == []
+}
+
+test "an outburst that only makes her throw her tool marks her, and not the tray" {
+  (bearing, expected) =
+    each((200, "brush! at 462.0 432.0, bad"), (1290, "tools! at 436.0 296.0, bad"))
+  lash = Lash { bearing, force: 10_000 }
+
+  // With just the one tool, she loses the same whether or not the tray is hit.
+  var surgery = Room([], [:brush], has_light: true)
+  expect marks_for(lash, Outcome { scattered: surgery.strike(lash, in_use: :brush).scattered })
+      .map(describe)
+    == [expected]
 }
 
 test "the vase isn't broken by a wedge whose corner stops short of it" {
