@@ -5,6 +5,9 @@ import ./art/pen { Pen }
 import ./art/picture
 import ./game
 
+// Prices and warnings are never smaller than this on the screen, however small the picture is.
+const least_text_pixels = 14.0
+
 pub view Stage() {
   <div class="stage">
     <canvas
@@ -18,7 +21,6 @@ pub view Stage() {
 
 fn animate(canvas: HTMLCanvasElement) {
   context = canvas.get_context("2d") else return
-  pen = Pen { context }
   var painted_backdrop = backdrop.paint(canvas.width, canvas.height)
   loop {
     _ = await Window.next_frame()
@@ -27,6 +29,11 @@ fn animate(canvas: HTMLCanvasElement) {
     }
 
     may_shake = not Window.matches_media("(prefers-reduced-motion: reduce)")
+    pen = Pen {
+      context,
+      least_text: least_text_pixels * backdrop.width / F64(max(canvas.client_width, 1)),
+    }
+
     scale = F64(canvas.width) / backdrop.width
     pen.at(
       0,

@@ -1,7 +1,8 @@
 import math { tau }
 import test_tabs { BrowserTab, becomes_true, css, open_tab, wait }
-import ./helpers { burst_at_the_jars, color_in_room, open_game }
+import ./helpers { PlainWobble, burst_at_the_jars, color_in_room, open_game, open_on_the_tick }
 import ./rules/objects { Object }
+import ./wobble { Wobble }
 
 with test_tabs
 
@@ -167,4 +168,21 @@ test "an outburst shakes the room, unless less motion has been asked for, howeve
   }
 
   expect seen.has(("#cfe5d3", "#c6dfcc")) and (seen.size == 1) == is_reduced
+}
+
+test "on a phone, a price and the warning of a pinch are drawn about twice as large"
+    with Wobble = PlainWobble {} {
+  set_time_limit(120s)
+  (width, is_larger) = each((1280, false), (360, true))
+  tab = open_on_the_tick()
+  tab.resize(width, 720, pixel_ratio: 3.0)
+  tab.key_down("space")
+  wait(1900ms)
+  expect (color_in_room(tab, 450, 640) == "#ffe14d") == is_larger
+
+  // The clock's price has a red halo, and this row goes through it at either size.
+  wait(1600ms)
+  halo = List.filled_by(30, i => 641 + 4 * i).filter(x => color_in_room(tab, x, 33) == "#d23b34")
+  across = (halo.last() else 0) - (halo.first() else 0)
+  expect if is_larger { across >= 64 } else { 28 <= across <= 56 }
 }

@@ -4,6 +4,7 @@ import ../rules/lash { Lash }
 import ../rules/room { Fixture, Outcome }
 import ../rules/tools
 import ../scene { Scene }
+import ./labels { Label }
 import ./motion { Point, angle_of, ease_out, tail_root }
 import ./pen { Pen, cream, green, ink, red }
 
@@ -13,6 +14,8 @@ data Mark { center: Point, radius: Int, label: Text, color: Text }
 // This is the middle of Dr. Plover's coat. She leans a little to each side of it.
 const dentist = Point(462, 432)
 const dentist_radius = 40
+
+const aftermath_rise = 30.0
 
 fn marks_for(lash: Lash, outcome: Outcome) -> List<Mark> {
   var marks = outcome.broken.map(object => Mark {
@@ -96,27 +99,52 @@ pub fn draw_marks(pen: Pen, scene: Scene) {
     )
   }
 
-  for mark in marks {
+  for index, label in labels_over(marks, max(26.0, pen.least_text)) {
     pen.write(
-      mark.label,
-      mark.center.x,
-      mark.center.y - F64(mark.radius) - 14.0,
-      26,
+      label.text,
+      label.center.x,
+      label.center.y,
+      label.size,
       color: cream,
-      halo: mark.color,
+      halo: marks[index].color,
     )
   }
 
   if scene.visit.is_pinch_near() { draw_pinch_warning(pen, scene.now()) }
 }
 
+fn labels_over(marks: [Mark], size: F64) -> List<Label> {
+  claim result.size == marks.size
+
+  labels.arrange(marks.map(mark => Label {
+    text: mark.label,
+    subject: mark.center,
+    center: Point {
+      x: mark.center.x,
+      y: max(mark.center.y - F64(mark.radius) - 1.0, size) - size / 2.0,
+    },
+    size,
+  }))
+}
+
+fn labels_on(marks: [Mark], size: F64) -> List<Label> {
+  claim result.size == marks.size
+
+  labels.arrange(marks.map(mark => Label {
+    text: mark.label,
+    subject: mark.center,
+    center: mark.center.plus(0, -aftermath_rise),
+    size,
+  }))
+}
+
 // The labels float up from what was hit, and fade.
 fn draw_aftermath(pen: Pen, marks: [Mark], time: F64) {
   if time > 1.4 { return }
-  for index, mark in marks {
-    rise = (20.0 + 28.0 * F64(index % 2)) * ease_out(time, 0.8)
-    pen.at(mark.center.x, mark.center.y - rise, opacity: (1.4 - time) / 0.4, () => {
-      pen.write(mark.label, 0, 0, 36, color: mark.color, halo: cream)
+  still_to_rise = aftermath_rise * (1.0 - ease_out(time, 0.8))
+  for index, label in labels_on(marks, max(36.0, pen.least_text)) {
+    pen.at(label.center.x, label.center.y + still_to_rise, opacity: (1.4 - time) / 0.4, () => {
+      pen.write(label.text, 0, 0, label.size, color: marks[index].color, halo: cream)
     })
   }
 }
@@ -127,11 +155,12 @@ fn draw_pinch_warning(pen: Pen, now: F64) {
     24,
     i => Point(0, 0).along(F64(i) * tau / 24.0, if i % 2 == 0 { 58.0 } else { 44.0 }).xy(),
   )
+  zoom = max(1.0, pen.least_text / 25.0)
   pen.at(
-    tail_root.x - 72.0,
-    tail_root.y + 34.0,
+    tail_root.x - 72.0 * zoom,
+    tail_root.y + 34.0 * zoom,
     turn: -0.15,
-    scale: 1.0 + 0.06 * (now * 16.0).sin(),
+    scale: zoom * (1.0 + 0.06 * (now * 16.0).sin()),
     () => {
       pen.shape("M{corners.join(" L")} Z", "#ffe14d")
       pen.write("Pinch!", 0, 1, 25, color: ink)

@@ -129,3 +129,28 @@ test "the vase isn't broken by a wedge whose corner stops short of it" {
   expect read_slice(wedge(lash)).gap(Place { x: 1052, y: 162 }) - 36.0 > 11.0
   expect not lash.hits(Object.vase.spot())
 }
+
+test "however large the labels, each stays by its thing, in the picture and clear of the others" {
+  size = each(26.0, 36.0, 50.0, 56.0)  // The last two are for windows 360 and 320 pixels wide.
+  force = each(3000, 6000, 8000, 9999, 10_000)
+  for bearing in -180..=1320 by 10 {
+    lash = Lash { bearing, force }
+    var surgery = Room(Object.all, [:brush], has_light: true)
+    marks = marks_for(lash, surgery.strike(lash, in_use: :brush))
+    for placed in [labels_over(marks, size), labels_on(marks, size)] {
+      for index, label in placed {
+        half = 0.3 * size * F64(label.text.char_count())
+        expect label.text == marks[index].label
+        expect label.center.distance_to(marks[index].center)
+          <= F64(marks[index].radius) + 2.5 * size
+        expect half <= label.center.x <= 1200.0 - half
+          and 0.5 * size <= label.center.y <= 720.0 - 0.5 * size
+        for other in placed[..index] {
+          expect (label.center.y - other.center.y).abs() >= 0.9 * size
+            or (label.center.x - other.center.x).abs()
+              >= half + 0.3 * size * F64(other.text.char_count())
+        }
+      }
+    }
+  }
+}

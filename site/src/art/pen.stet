@@ -21,7 +21,8 @@ pub table color_of(rating: Rating) -> Literal {
 
 const outline_width = 3.0
 
-pub data Pen { context: CanvasRenderingContext2D }
+// `least_text` is the smallest size of writing that can be read on this screen.
+pub data Pen { context: CanvasRenderingContext2D, least_text: F64 = 0.0 }
 
 pub fn Pen.shape(self, path: Str, color: Str, outlined: Bool = true) {
   traced = Path2D(path)
