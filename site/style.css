@@ -41,6 +41,10 @@ h1 {
 .toolbar > button { color: var(--ink) }
 .advice { display: grid; gap: 0.5rem; padding-left: 1.25rem }
 
+/* The help's button gets the focus, so it has to be in view, or the help would open at its end. */
+dialog:has(.advice) { width: 40rem; max-width: calc(100vw - 2rem); padding-bottom: 0 }
+.advice ~ footer { position: sticky; bottom: 0; padding-block: 0.75rem; background: var(--paper) }
+
 [role=tablist] { gap: 0.25rem; margin: 0; border: none; box-shadow: none }
 
 /* A best bill goes under its title, or three of them would push the header on to a second line. */

@@ -98,6 +98,18 @@ view Help() {
         <b>"Hit the lamp"</b>
         " and it spins away, which slows her too. Hit it again to bring it back."
       </li>
+      <li>
+        <b>"The guide"</b>
+        " shows what's coming. Its ribbon slides left to now: red stripes do harm, green dots help, and white is clear. The trail in the picture is where the wedge goes next."
+      </li>
+      <li>
+        <b>"Your last chance"</b>
+        " to let go harmlessly is framed in gold. Three beats count it in, so let go where a fourth would fall."
+      </li>
+      <li>
+        <b>"Play unaided"</b>
+        " by turning the guide off, with G or the eye. If it's never on during a hold, the visit also counts for an unaided best."
+      </li>
     </ul>
     <shortcuts.Sheet commands={commands} class="wide-only"/>
     <footer><button class="primary" on.click={@shows_help = false}>"I'll be good"</button></footer>

@@ -157,3 +157,23 @@ test "the picture, the ribbon and the button are in view together, with every be
     tab.press("g")
   }
 }
+
+test "the help explains the guide, and lists its key" {
+  set_time_limit(120s)
+  tab = open_game()
+  tab.press("?")
+  for topic in ["The guide", "Your last chance", "Play unaided", "Guide on or off"] {
+    expect tab.has_text(css("dialog"), topic)
+  }
+}
+
+test "the help opens at its top, though it's longer than a phone's screen" {
+  set_time_limit(120s)
+  (width, height) = each((1280, 720), (360, 640), (800, 390))
+  tab = open_game()
+  tab.resize(width, height)
+  tab.press("?")
+  wait(500ms)
+  (title, button) = (tab.bounding_box(css("dialog h2")), tab.bounding_box("I'll be good"))
+  expect title.y >= 0.0 and button.y + button.height <= F64(height)
+}
