@@ -1,6 +1,9 @@
 // A visit, and the keys and fingers that hold it still. This is all that the player can do to it.
 // A press or a release takes a step of its own, since it may be over before the clock next ticks.
+import ./rules/appointments { Appointment }
 import ./rules/guide { Guide }
+import ./rules/outlook { Outlook }
+import ./rules/records { Records }
 import ./rules/visit { Event, Visit, stepped }
 import ./scene { Scene }
 
@@ -78,8 +81,9 @@ pub fn Chair.let_go(edit self, grip: Grip) -> Event? {
 
   // Lifting the last key or finger lets out the flinch that was pent up at that moment.
   claim if old @is_holding() and old @is_held() and not @is_held() {
-    result is some(:flinched(lash, _))
+    result is some(:flinched(lash, outcome))
       and lash == old @scene.visit.pent_up()
+      and some(outcome) == old @scene.visit.forecast()
       and identical((@scene.visit, result), stepped(old @scene.visit, is_held: false))
   } else {
     result is none and identical(@scene.visit, old @scene.visit)
@@ -132,8 +136,44 @@ pub fn Chair.tick(edit self) -> Event? {
   event
 }
 
+pub fn Chair.note_bill(self, appointment: Appointment, edit records: Records) {
+  // A visit in which the guide was seen never sets an unaided best.
+  claim if @guide.was_seen {
+    every any_one: Appointment {
+      records.best_unaided(any_one) == old records.best_unaided(any_one)
+    }
+  }
+
+  records.note(appointment, @scene.visit.bill().total, is_unaided: @is_unaided())
+}
+
 fn step(edit scene: Scene, edit guide: Guide, is_held: Bool) -> Event? {
+  proved require guide.is_at(scene.visit)
+
   event = scene.step(is_held)
   guide.follow(scene.visit)
   event
+}
+
+// What the guide shows for a moment is just what comes of holding on until then and letting go. The
+// page has no use for this function, which is here so that the rule is proved.
+fn Chair.let_go_at(edit self, time: Size, grip: Grip, shown: Outlook) -> Event? {
+  proved require identical(@guide.showing(), some(shown)) and shown.now <= time <= shown.end()
+  proved require @grips.size == 1 and @grips.has(grip)
+  claim result is some(:flinched(lash, outcome))
+    and lash == shown.glimpses[time].lash
+    and outcome == shown.glimpses[time].outcome
+
+  for now in shown.now..time {
+    invariant @guide.showing() is some(ahead)
+      and ahead.now == now
+      and identical(ahead.glimpses, shown.glimpses)
+    invariant @grips == old @grips
+
+    _ = @tick()
+  }
+
+  prove shown.glimpses[time].lash == @scene.visit.pent_up()
+  prove some(shown.glimpses[time].outcome) == @scene.visit.forecast()
+  @let_go(grip)
 }

@@ -5,7 +5,7 @@ import ./remarks
 import ./rules/appointments { Appointment }
 import ./rules/lash { unbearable }
 import ./rules/records { Records }
-import ./rules/visit { Visit, ticks_per_second }
+import ./rules/visit { ticks_per_second }
 import ./sound
 import ./speaker
 import ./wobble { Wobble }
@@ -76,7 +76,7 @@ fn tick() {
   happened = @chair.tick()
   count_in()
   event = happened else return
-  if event is :ended { save_bill(@appointment, @chair.scene.visit, is_unaided: @chair.is_unaided()) }
+  if event is :ended { save_bill(@appointment, @chair) }
   sound.announce(event)
 }
 
@@ -85,15 +85,11 @@ fn count_in() {
   if @outlook is some(ahead) and ahead.is_on_beat() { sound.play_beat() }
 }
 
-fn save_bill(finished: Appointment, played: Visit, is_unaided: Bool) {
+fn save_bill(finished: Appointment, played: Chair) {
   // A bill is only saved once the visit is over, and under the appointment that was played.
-  proved require played.phase is :over and finished == @appointment
+  proved require played.scene.visit.phase is :over and finished == @appointment
 
-  // It only counts as unaided if the guide was never seen.
-  proved require is_unaided == not @chair.guide.was_seen
-
-  total = played.bill().total
-  @saved.change(it => it.note(finished, total, is_unaided))
+  @saved.change(it => played.note_bill(finished, edit it))
 }
 
 task keep_time {

@@ -143,8 +143,9 @@ fn draw_aftermath(pen: Pen, marks: [Mark], time: F64) {
   if time > 1.4 { return }
   still_to_rise = aftermath_rise * (1.0 - ease_out(time, 0.8))
   for index, label in labels_on(marks, max(36.0, pen.least_text)) {
+    color = marks[index].color
     pen.at(label.center.x, label.center.y + still_to_rise, opacity: (1.4 - time) / 0.4, () => {
-      pen.write(label.text, 0, 0, label.size, color: marks[index].color, halo: cream)
+      pen.write(label.text, 0, 0, label.size, color: color, halo: cream)
     })
   }
 }

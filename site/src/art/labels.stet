@@ -6,7 +6,8 @@ import ./motion { Point }
 pub data Label { text: Text, subject: Point, center: Point, size: F64 }
 
 // The places round a label's subject, in halves of its size, from the nearest to the farthest.
-const nudges = List.filled_by(13 * 13, i => Point(i % 13 - 6, i / 13 - 6))
+const nudges = List
+  .filled_by(13 * 13, i => Point(i % 13 - 6, i / 13 - 6))
   .sorted_by(nudge => (nudge.x * nudge.x + nudge.y * nudge.y).to_int_clamped(0, 99))
 
 pub fn arrange(wanted: [Label]) -> List<Label> {

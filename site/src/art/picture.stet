@@ -14,7 +14,13 @@ import ./trail
 import ./wreckage
 
 // A flinch shakes the room, unless the person has asked for less motion.
-pub fn draw(pen: Pen, painted_backdrop: HTMLCanvasElement, scene: Scene, ahead: Outlook?, may_shake: Bool) {
+pub fn draw(
+  pen: Pen,
+  painted_backdrop: HTMLCanvasElement,
+  scene: Scene,
+  ahead: Outlook?,
+  may_shake: Bool,
+) {
   force = if may_shake { scene.last_flinch?.lash.force else 0 } else { 0 }
   shake = F64(force) / 1000.0 * shudder(scene.since(:flinched), 50, 8)
   pen.at(shake, 0.4 * shake, () => {

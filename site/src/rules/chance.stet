@@ -31,6 +31,10 @@ pub fn find_last(is_harmful: [Bool]) -> Spell? {
 
   var last: Spell? = none, from: Size = 0
   for time, harms in is_harmful {
+    invariant is_safe(is_harmful, from, time) and (from == 0 or is_harmful[from - 1])
+    invariant is_last_chance(last, is_harmful[..time])
+    invariant if time - from >= 15 { last == Spell { from, to: time } }
+
     if harms {
       from = time + 1
     } else if time + 1 - from >= shortest_chance {

@@ -4,7 +4,11 @@ import ./visit { Visit }
 
 // It has an outlook even while it's off, so that it can come on in the middle of a hold.
 // `was_seen` says whether it has been on during any hold of this visit.
-pub type Guide { pub readonly is_on: Bool, pub readonly was_seen: Bool = false, outlook: Outlook? = none }
+pub type Guide {
+  pub readonly is_on: Bool,
+  pub readonly was_seen: Bool = false,
+  outlook: Outlook? = none,
+}
   // Whenever it has something to show, it has been seen, and nothing takes that back.
   claim if @showing() is not none { @was_seen }
   claim every pub method { @was_seen == (old @was_seen or @showing() is not none) }
@@ -18,7 +22,9 @@ pub spec fn Guide.is_at(self, visit: Visit) -> Bool {
 }
 
 // All that the page may show of what's coming.
-pub fn Guide.showing(self) -> Outlook? { if @is_on { @outlook } else { none } }
+pub fn Guide.showing(self) -> Outlook? {
+  if @is_on { @outlook } else { none }
+}
 
 pub fn Guide.turn(edit self, is_on: Bool) {
   @is_on = is_on
@@ -27,6 +33,10 @@ pub fn Guide.turn(edit self, is_on: Bool) {
 
 // Catches up with a visit that has just taken one step.
 pub fn Guide.follow(edit self, visit: Visit) {
+  proved require if visit.phase is :holding(_) and @outlook is some(ahead) {
+    ahead.now < ahead.end()
+  }
+
   if visit.phase is not :holding(_) {
     @outlook = none
   } else if edit @outlook is some(ahead) {

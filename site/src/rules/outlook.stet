@@ -14,6 +14,12 @@ spec fn Glimpse.is_of(self, visit: Visit) -> Bool {
     and @is_mended == (visit.procedure() is none)
 }
 
+// Holding on for one tick leads from one to the other.
+spec fn follows(before: Visit, after: Visit, is_pinch: Bool) -> Bool {
+  identical(after, stepped(before, is_held: true).0)
+    and is_pinch == (stepped(before, is_held: true).1 is some(:pinched))
+}
+
 // There's a glimpse for each tick from the press to the outburst, and `visits` has the visit that
 // each one was taken from.
 pub type Outlook {
@@ -26,9 +32,7 @@ pub type Outlook {
   claim every time in 0..@glimpses.size { @glimpses[time].is_of(@visits[time]) }
   // Each moment is what comes of holding on through the one before.
   claim every time in 1..@glimpses.size {
-    identical(@visits[time], stepped(@visits[time - 1], is_held: true).0)
-      and @glimpses[time].is_pinch
-        == (stepped(@visits[time - 1], is_held: true).1 is some(:pinched))
+    follows(@visits[time - 1], @visits[time], @glimpses[time].is_pinch)
   }
   // It goes as far as the outburst, and nothing follows that.
   claim every time in 0..@glimpses.size {
@@ -47,6 +51,15 @@ pub fn Outlook.new(visit: Visit) -> Outlook {
   var glimpses: List<Glimpse> = [glimpse(imagined, is_pinch: false)]
   var visits: ProofOnly<List<Visit>> = proof_only([imagined])
   while imagined.discomfort < unbearable {
+    invariant imagined.phase is :holding(_) and visits.size == glimpses.size > 0
+    invariant identical(visits[0], visit) and identical(visits[visits.size - 1], imagined)
+    invariant every time in 0..glimpses.size { glimpses[time].is_of(visits[time]) }
+    invariant every time in 1..glimpses.size {
+      follows(visits[time - 1], visits[time], glimpses[time].is_pinch)
+    }
+
+    invariant every time in 0..glimpses.size - 1 { not glimpses[time].lash.is_outburst() }
+
     event = imagined.step(is_held: true)
     glimpses.push(glimpse(imagined, is_pinch: event is some(:pinched)))
     visits = proof_only(visits + [imagined])
@@ -79,9 +92,21 @@ pub fn Outlook.advance(edit self) {
 }
 
 pub fn Outlook.countdown(self) -> Countdown {
+  // The words never say that it's time to let go while that would do harm.
+  claim if result is :open(left) {
+    every time in @now..@now + left { time < @end() and not @glimpses[time].outcome.is_harmful() }
+  }
+
   if @glimpses[@now].is_mended { :all_done } else { chance.countdown(@last_chance, @now) }
 }
 
 pub fn Outlook.is_on_beat(self) -> Bool {
+  // Keeping time with any beat leads to a harmless moment, and to the same one.
+  claim if result {
+    @last_chance is some(spell)
+      and spell.to - 10 - @now is 50 | 100 | 150
+      and not @glimpses[spell.to - 10].outcome.is_harmful()
+  }
+
   not @glimpses[@now].is_mended and @last_chance is some(spell) and spell.has_beat_at(@now)
 }
