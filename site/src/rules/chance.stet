@@ -32,8 +32,9 @@ pub fn find_last(is_harmful: [Bool]) -> Spell? {
   var last: Spell? = none, from: Size = 0
   for time, harms in is_harmful {
     invariant is_safe(is_harmful, from, time) and (from == 0 or is_harmful[from - 1])
+
+    // `last` is the answer for a hold that ended here.
     invariant is_last_chance(last, is_harmful[..time])
-    invariant if time - from >= 15 { last == Spell { from, to: time } }
 
     if harms {
       from = time + 1

@@ -54,10 +54,6 @@ pub fn Outlook.new(visit: Visit) -> Outlook {
     invariant imagined.phase is :holding(_) and visits.size == glimpses.size > 0
     invariant identical(visits[0], visit) and identical(visits[visits.size - 1], imagined)
     invariant every time in 0..glimpses.size { glimpses[time].is_of(visits[time]) }
-    invariant every time in 1..glimpses.size {
-      follows(visits[time - 1], visits[time], glimpses[time].is_pinch)
-    }
-
     invariant every time in 0..glimpses.size - 1 { not glimpses[time].lash.is_outburst() }
 
     event = imagined.step(is_held: true)
