@@ -46,8 +46,10 @@
   justify-content: center;
   align-items: center;
   overflow: hidden;
-  box-shadow: inset -1px 0 var(--ink);
 }
+
+/* A clear stretch has no edge, which would hide one that's a pixel wide. */
+.harmful, .helpful { box-shadow: inset -1px 0 var(--ink) }
 
 .stretch::before { content: ""; height: 100% }
 .stretch span { z-index: 1; border-radius: 0.2rem; background-color: inherit; line-height: 1.2 }
