@@ -35,7 +35,11 @@ These are **proved**, about the code in site/src/rules/, chair.stet and game.ste
 - **A lash** breaks every standing object that it hits, and no other. It fetches just the stray tools that it hits. She loses all the tools that she had if it hits her tray, the one in use if it's an outburst, and otherwise none. The lamp turns round just if it's hit. A lash is called harmless just if it breaks nothing, costs her no tool and doesn't turn the light away.
 - **The bill.** A visit starts with a clean one. What's broken stays broken. Each object that's broken in this visit's room is on its bill exactly once, at its own price, and no other object is. Every flinch adds one £4 cup of tea, which stays on it. The items add up to the total, none is negative, and no two read alike.
 - **The end.** A visit ends just when the teeth are sound and the last flinch has played out. Whatever has happened, holding on gets there. After that, the bill can't change, and nothing counts as held.
-- **Best bills.** The clock only saves a bill for a visit that's over, and names the appointment being played. Noting a bill keeps the smaller one for that appointment, and leaves the others alone.
+- **The guide's foresight.** For each moment from now to the outburst, it has just the lash and the outcome that come of holding on until then and letting go. It keeps in step with the visit, so a pause freezes it. Turning it on or off changes nothing in the visit, and doesn't interrupt a hold.
+- **The ribbon's stretches** cover the next three seconds, or up to the outburst, with no gap. Each is true of every moment in it. One is rated harmful just if it does harm, and clear just if it does nothing, and a breakage has its whole price.
+- **The last chance** is the last whole harmless spell of at least 0.15 s before the outburst. The time that's said to be left of it is all harmless, and keeping time with any beat leads to a harmless moment, 0.1 s before its end.
+- **Unaided.** A visit stops being unaided just when the guide is on during a hold, paused or not. The guide has nothing to show in a visit that's still unaided, and noting any other visit's bill leaves every unaided best alone.
+- **Best bills.** The clock only saves a bill for a visit that's over, and names the appointment being played. Noting a bill keeps the smaller one for that appointment, does the same for its unaided best just if the bill is unaided, and leaves the others alone.
 - **Indexes and sums** in the page's own code can't go out of range.
 
 The proofs **stop** here:
@@ -43,7 +47,7 @@ The proofs **stop** here:
 - They take "hits" as the rules work it out. That this agrees with the picture is only tested.
 - They take the tables of prices, names, and each treatment's tool as they're written.
 - They reach the presses, releases, interruptions and ticks that the page reports, each of which moves the visit by at most one step of the rules. No proof covers which of the browser's events are reported, what a view or the canvas shows, or the browser's storage.
-- That a finished visit is saved at all, and with its own total, is only tested.
+- That a finished visit is saved at all, and with its own total, is only tested. So is that an unaided one is saved as such.
 - They assume that the counts of ticks and flinches don't overflow, and don't rule out a panic in Stet's widgets. The one about the clock's saving rests on Stet's experimental model of a page.
 
 These are **only tested**:
@@ -51,8 +55,11 @@ These are **only tested**:
 - Which tooth she prefers, which treatment follows which, how fast she works and his discomfort builds, the pinches and the tail's drift.
 - The wedge is drawn over just the points that the lash hits, to within a pixel and a half. Each thing counts as a circle, and is hit just if the wedge touches that.
 - Those tables, each appointment's room and verdicts, and that a careful player can make each par without breaking anything. Never letting go doesn't make par, and nor do tiny flinches.
+- The rest of the guide: which harm or help is named first, the marks for a pinch, the last tooth and the outburst, the trail, the countdown's words and figures, and that the beats come, and stop when they should.
+- That the ribbon draws each stretch and mark in its place, and is in view with the picture and the button at 1280x720, 360x640 and 800x390.
+- That the picture's labels are larger on a phone, keep clear of each other, and mark her when she only throws her tool.
 - What the page shows: the bill, the chart, the gauge, some of her remarks, and sample pixels of the picture, among them the wedge, the tail, each object and the shake.
-- The keys, the focus, the pointer and touch, what pauses the game, slow frames, and that each appointment's best bill is stored and shown.
+- The keys, the focus, the pointer and touch, what pauses the game, slow frames, and that each appointment's best bills are stored and shown, including one from before the guide.
 - That some of the sounds are sent to the speaker when they should be, and that turning the sound off hushes it and sends no more.
 
 What the browser's audio makes of those tones and that hush is **checked by hand**, and so is how the animations move, apart from the shake.
@@ -65,13 +72,16 @@ What the browser's audio makes of those tones and that hush is **checked by hand
 - A hold or a flinch that's cut off, by another window, a dialog or a canceled touch, pauses until the next press. The wedge and the guide stay in view, frozen, and the visit still counts.
 - A tool on the wall only beckons when a tooth needs it next.
 - During a visit Space holds still, whichever button has the focus, unless a dialog is open. Enter presses the others. A key that was already down presses no button, and when a visit ends the focus moves to the farewell.
+- The guide keeps its place on the page while it's off, so that the button doesn't move. Turning it on in another tab turns it on in this one too, which counts if a hold is paused here.
+- The ribbon goes on framing the last chance after the last tooth is done.
 - A reload loses the visit, and starts again from the checkup. Only the best bills and the settings for the sound and the guide are saved.
 
 ## The code
 
 - site/src/rules/ has the game, with no vars or views. Start at `Visit.step` in visit.stet.
-- site/src/scene.stet notes when things happened, and site/src/art/ draws the picture from that alone.
-- site/src/chair.stet turns presses, releases and interruptions into steps of the visit.
+- site/src/rules/outlook.stet works out a whole hold as it begins. The ribbon (preview.stet), the trail and the beats all come from that.
+- site/src/scene.stet notes when things happened, and site/src/art/ draws the picture from that and the guide's outlook alone.
+- site/src/chair.stet turns presses, releases and interruptions into steps of the visit, and keeps the guide up with them.
 - site/src/game.stet has the state and the clock. The files beside it have the views, the words and the sound.
 
 The page uses Stet's look, data_table, tabs, dialog, tooltips, shortcuts and icons. It leaves out toasts, since Dr. Plover's caption already gives the news without covering anything. Space doesn't go through shortcuts, which hears a key go down but not come up.
