@@ -5,6 +5,7 @@ A one-button game on a canvas. A manticore is at the dentist's, and is trying ve
 - **Hold** the button, the picture or Space. He keeps still, Dr. Plover works, and his discomfort builds.
 - **Let go** to flinch. His tail lashes everything in the wedge, which drifts round the room and grows with the discomfort. At 100% it bursts out anyway, far wider, and she throws her tool.
 - **Aim.** A lash breaks jars, bats a stray tool to the dentist, scatters her tray, or spins the lamp away or back. Without the tool or the light, she's slower.
+- **Point** at a tooth between holds, on her chart or with the keys 1 to 8, to ask for that one first.
 
 There are three appointments, and the browser keeps your best bill for each. R starts again, G turns the guide off, M turns the sound off, and ? shows the help.
 
@@ -13,6 +14,19 @@ It's written in Stet, whose pages are experimental. It has only been tried in Ch
     stet run --watch                # serves it, and needs Node 22.15 or later
     stet prove --thorough
     stet test --thorough --scripts  # the page's tests need Chromium
+
+## A question for the owner
+
+- **Should a request make her use her beak?** A request has her see a tooth through, but an older rule says that she only uses her beak when no remaining tooth has its tool in reach. They clash when the tooth that's asked for lacks its tool and another tooth has its own, as with tooth 7 at the start of the checkup. There the older rule is kept, and the request waits.
+
+## Asking for a tooth
+
+Click or tap a tooth that needs work on her chart, or press its number. The upper teeth are 1 to 4 from the left, and the lower ones are 5 to 8. The chart marks it, and she turns to it, even if another is half done. She sees it through until it's sound, and then goes back to her own order.
+
+- **A request stands** through flinches and pauses, until that tooth is sound. Pointing at another tooth that needs work replaces it, and pointing at the same one takes it back. A new visit starts with none.
+- **Her beak is still the last resort.** While that tooth's tool is out of reach and another tooth's is in reach, she works in her own order, and the chart says which tool the request is waiting for. She turns to it as soon as she has that tool, or has none for any tooth.
+- **Pointing works** while he's at rest or a flinch is playing out, even a paused one. It does nothing during a hold, paused or not, behind a dialog, or on a sound tooth.
+- **It's free.** It costs nothing, loses none of her work, never starts a hold or ends a pause, and doesn't stop a visit from being unaided. A visit in which you never point goes in her own order throughout.
 
 ## The guide
 
