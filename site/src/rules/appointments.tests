@@ -59,3 +59,33 @@ test "each appointment has worse teeth, fewer tools to hand and more to break" {
   expect visits.map(begun => begun.room.objects.size) == [11, 13, 15]
   expect visits.map(begun => begun.room.has_light) == [true, true, false]
 }
+
+// The number of the tooth in each treatment that's finished, the ticks that it all took, and the
+// bill.
+fn course_of(appointment: Appointment, lets_go_at: Int) -> (Text, Int, Int) {
+  var played = appointment.begin(0), order = "", ticks = 0
+  while played.phase is not :over {
+    ticks += 1
+    if played.step(is_held: played.discomfort < lets_go_at) is some(:treated(procedure)) {
+      order.add("{procedure.tooth + 1}")
+    }
+  }
+
+  (order, ticks, played.bill().total)
+}
+
+// These were recorded before a tooth could be asked for.
+test "a visit in which he never points plays as it always has" {
+  (appointment, lets_go_at, course) = each(
+    (Appointment.checkup, 3000, ("27247", 3785, 78)),
+    (Appointment.checkup, 7000, ("22477", 3305, 113)),
+    (Appointment.checkup, 10_000, ("22774", 3030, 232)),
+    (Appointment.toffee, 3000, ("13861823", 6611, 151)),
+    (Appointment.toffee, 7000, ("18621833", 4912, 152)),
+    (Appointment.toffee, 10_000, ("32113868", 5317, 438)),
+    (Appointment.knight, 3000, ("6183524375247", 18_998, 368)),
+    (Appointment.knight, 7000, ("6247241873535", 7229, 239)),
+    (Appointment.knight, 10_000, ("6132845247357", 7488, 651)),
+  )
+  expect course_of(appointment, lets_go_at) == course
+}
