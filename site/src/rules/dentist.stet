@@ -54,6 +54,31 @@ fn priority(treatment: Treatment, has_tool: Bool, is_begun: Bool) -> Int {
   (if has_tool { 100 } else { 0 }) + (if is_begun { 10 } else { 0 }) + Int(treatment)
 }
 
+// She can turn to a tooth unless that would take her beak while she has a tool for another.
+pub spec fn can_turn_to(tooth: Tooth, teeth: [Tooth], in_reach: [Tool]) -> Bool {
+  has_tool_for(tooth, in_reach) or every other in teeth { not has_tool_for(other, in_reach) }
+}
+
+// Her choice when she has been asked for a tooth.
+pub fn oblige(asked: Int, teeth: [Tooth], in_reach: [Tool]) -> Procedure? {
+  proved require 0 <= asked < teeth.size and not teeth[asked].is_sound()
+  claim is_good_choice(result, teeth, in_reach)
+  claim if can_turn_to(teeth[asked], teeth, in_reach) {
+    result?.tooth == asked
+  } else {
+    result == choose(teeth, in_reach)
+  }
+
+  treatment = teeth[asked].needs else panic("only a tooth that needs work is asked for")
+  if in_reach.has(treatment.tool) {
+    return Procedure { tooth: asked, treatment, tool: treatment.tool }
+  }
+
+  own_choice = choose(teeth, in_reach)
+  if own_choice?.tool is not none { return own_choice }
+  Procedure { tooth: asked, treatment, tool: none }
+}
+
 pub table pace(has_tool: Bool, has_light: Bool) -> Pace {
   true  | true  => 4
   true  | false => 3

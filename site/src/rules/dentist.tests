@@ -57,3 +57,16 @@ test "she prefers a tool in reach, then what's begun, then the worst, then the f
 
   expect choose(teeth, in_reach)?.tooth == shortlist.first()
 }
+
+test "she takes the tooth that's asked for, though another is worse and half done" {
+  var teeth = mouth([some(:drill), some(:polish)])
+  _ = teeth[0].treat(1)
+  expect oblige(1, teeth, Tool.all)
+    == Procedure { tooth: 1, treatment: :polish, tool: some(:brush) }
+}
+
+test "her beak is still the last resort for a tooth that's asked for" {
+  teeth = mouth([some(:drill), some(:polish), some(:scale)])
+  expect oblige(1, teeth, [:scaler, :drill])?.tooth == 0
+  expect oblige(1, teeth, [:pliers]) == Procedure { tooth: 1, treatment: :polish, tool: none }
+}

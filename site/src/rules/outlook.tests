@@ -104,3 +104,13 @@ test "once the last tooth is done, the count stops" {
     expect (outlook.countdown() == :all_done) == (outlook.now >= 73)
   }
 }
+
+test "a hold is foreseen with the tooth that was asked for" {
+  var begun = Appointment.toffee.begin(0)
+  begun.point_at(1)
+  _ = begun.step(is_held: true)
+  ahead = Outlook(begun)
+  expect ahead.last_chance == Spell { from: 386, to: 408 } and ahead.end() == 500
+  expect ahead.glimpses.find_where(moment => moment.is_pinch) == 460
+  expect held_for(begun, 501).bill().total == 179
+}

@@ -23,6 +23,7 @@ pub type Phase = resting | holding(ticks: Int) | flinching(ticks: Int) | over
 
 pub type Event = flinched(lash: Lash, outcome: Outcome) | treated(Procedure) | pinched | ended
 
+// `asked` is the position of the tooth that he has asked for, so there's never more than one.
 pub type Visit {
   pub readonly teeth: List<Tooth>,
   pub readonly room: Room,
@@ -30,7 +31,12 @@ pub type Visit {
   pub readonly phase: Phase = :resting,
   pub readonly discomfort: Discomfort = 0,
   pub readonly flinches: Size = 0,
+  pub readonly asked: Int? = none,
 }
+  // A sound tooth is never asked for.
+  claim if @asked is some(position) {
+    0 <= position < @teeth.size and @teeth[position].needs is not none
+  }
   // Nobody goes home with a bad tooth.
   claim if @phase is :over { @is_mended() }
   // Discomfort only builds during a hold, so nobody goes home with a flinch still pent up. It
@@ -95,7 +101,8 @@ pub fn Visit.procedure(self) -> Procedure? {
   // She chooses from this visit's teeth, and from the tools that are in reach at this moment.
   claim dentist.is_good_choice(result, @teeth, @room.in_reach)
 
-  dentist.choose(@teeth, @room.in_reach)
+  asked = @asked else return dentist.choose(@teeth, @room.in_reach)
+  dentist.oblige(asked, @teeth, @room.in_reach)
 }
 
 // The flinch that letting go now would let out.
@@ -144,7 +151,13 @@ fn Visit.pace(self, procedure: Procedure) -> teeth.Pace {
   dentist.pace(procedure.tool is not none, @room.has_light)
 }
 
-// Moves on by one tick. This is the only way in which other files can change a visit.
+// Asks for a tooth, or takes the request back if it's the one that was asked for.
+pub fn Visit.point_at(edit self, position: Int) {
+  if @phase is :holding(_) or @teeth.get(position)?.needs is none { return }
+  @asked = if @asked == position { none } else { some(position) }
+}
+
+// Moves on by one tick. Apart from pointing, it's the only way for other files to change a visit.
 pub fn Visit.step(edit self, is_held: Bool) -> Event? {
   // A flinch leaves the teeth alone, and she can only work while he's holding still.
   claim if @flinches != old @flinches { identical(@teeth, old @teeth) }
@@ -248,6 +261,7 @@ fn Visit.work(edit self) -> Event? {
   pace = @pace(procedure)
   pinches = @teeth[procedure.tooth].work_until_pinch() is some(work) and work <= pace
   is_finished = @teeth[procedure.tooth].treat(pace)
+  if @asked == procedure.tooth and @teeth[procedure.tooth].is_sound() { @asked = none }
   suffer(edit @discomfort, procedure.treatment.ache)
   if pinches {
     suffer(edit @discomfort, procedure.treatment.pinch)

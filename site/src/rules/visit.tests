@@ -1,3 +1,4 @@
+import ./appointments { Appointment }
 import ./objects { Object }
 import ./teeth { Treatment }
 import ./tools { Tool }
@@ -73,4 +74,58 @@ test "whatever has happened, holding on finishes the visit" (
   for (ticks, is_held) in presses { _ = run(edit visit, ticks, is_held) }
   _ = run(edit visit, 12_000, is_held: true)
   expect visit.phase is :over
+}
+
+// Holds on for this long, and expects a treatment to be finished in the very last tick.
+fn hold_until_treated(edit visit: Visit, ticks: Int) -> (Int, Treatment) {
+  _ = run(edit visit, ticks - 1, is_held: true)
+  some(:treated(procedure)) = visit.step(is_held: true) else panic("nothing was finished then")
+  (procedure.tooth, procedure.treatment)
+}
+
+test "she sees to the tooth that's asked for, and then goes back to her own order" {
+  (appointment, asked, next) = each((Appointment.checkup, 3, 1), (Appointment.toffee, 1, 0))
+  var visit = appointment.begin(0)
+  visit.point_at(asked)
+  _ = visit.step(is_held: true)
+  expect hold_until_treated(edit visit, 285) == (asked, :polish)
+  expect visit.teeth[asked].is_sound() and visit.asked is none and visit.procedure()?.tooth == next
+}
+
+test "a new request replaces the last, and stands through a follow-up, and no work is lost" {
+  var visit = Appointment.checkup.begin(0)
+  visit.point_at(3)
+  _ = run(edit visit, 1 + 135, is_held: true)
+  _ = visit.step(is_held: false)
+  expect visit.teeth[3].progress == 400 and visit.asked == 3 and visit.bill().total == 4
+
+  visit.point_at(1)
+  _ = run(edit visit, 100, is_held: false)
+  _ = visit.step(is_held: true)
+  expect hold_until_treated(edit visit, 385) == (1, :scale) and visit.asked == 1
+  expect hold_until_treated(edit visit, 250) == (1, :polish) and visit.asked is none
+  expect visit.procedure()?.tooth == 3 and visit.teeth[3].progress == 400
+}
+
+test "pointing at a sound tooth or past the last does nothing, and pointing again takes it back" {
+  var visit = Appointment.checkup.begin(0)
+  visit.point_at(3)
+  visit.point_at(each(0, -1, 8))
+  expect visit.asked == 3
+  visit.point_at(3)
+  expect visit == Appointment.checkup.begin(0)
+}
+
+test "a request waits while its follow-up has no tool, and then comes first for her beak" {
+  var visit = visit_for([:straighten, :scale, :scale], tools: [:scaler])
+  visit.point_at(2)
+  var order = List<(Int, Tool?)>()
+  while visit.asked is not none {
+    // Flinches this small reach nothing.
+    if visit.step(is_held: visit.discomfort < 500) is some(:treated(procedure)) {
+      order.push((procedure.tooth, procedure.tool))
+    }
+  }
+
+  expect order == [(2, some(:scaler)), (1, some(:scaler)), (2, none)]
 }
