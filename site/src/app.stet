@@ -46,6 +46,8 @@ view Paperwork() {
         mouth={game.scene.visit.teeth}
         in_reach={game.scene.visit.room.in_reach}
         procedure={game.procedure}
+        asked={game.scene.visit.asked}
+        on.point={game.point_at(value)}
       />
     }
     <Invoice bill={game.bill} par={game.appointment.par} verdict={game.verdict}/>

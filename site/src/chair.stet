@@ -112,6 +112,8 @@ pub fn Chair.turn_guide(edit self, is_on: Bool) {
   @guide.turn(is_on)
 }
 
+pub fn Chair.point_at(edit self, position: Int) { @scene.point_at(position) }
+
 pub fn Chair.tick(edit self) -> Event? {
   // The clock moves the visit on by one step of the rules, unless it's paused.
   claim if old @is_paused {

@@ -13,23 +13,32 @@ li { margin: 0 }
   gap: 0.3rem;
 }
 
-.teeth li {
+.teeth button {
   position: relative;
   display: grid;
-  place-items: center;
-  height: 2.3rem;
+  place-content: center;
+  justify-items: center;
+  gap: 0;
+  width: 100%;
+  height: 2.75rem;
   overflow: hidden;
   border: 2px solid #cdbba3;
   border-radius: 0.2rem 0.2rem 0.9rem 0.9rem;
   background: white;
   color: #23805a;
+  line-height: 1.3;
+  opacity: 1;
+  cursor: default;
+  touch-action: manipulation;
 }
 
-.teeth li:nth-child(n + 5) { border-radius: 0.9rem 0.9rem 0.2rem 0.2rem }
-.teeth .ailing { background: #efd582; color: var(--ink) }
-.teeth .current { border-color: var(--ink); font-weight: bold }
+.teeth li:nth-child(n + 5) button { border-radius: 0.9rem 0.9rem 0.2rem 0.2rem }
+.ailing button { background: #efd582; color: var(--ink); cursor: pointer }
+.current button { border-color: var(--ink); font-weight: bold }
 .ailing div { position: absolute; inset: 0 auto 0 0; background: white }
-.ailing span { position: relative }
+.ailing b, .ailing span { position: relative }
+.ailing b { display: flex; gap: 0.2rem; align-items: center; padding-inline: 0.45rem; border-radius: 1rem }
+[aria-pressed=true] b { background: var(--ink); color: var(--paper) }
 
 #procedure { margin: 0.5rem 0; font-weight: bold }
 

@@ -5,12 +5,24 @@ import ./rules/teeth { Tooth }
 import ./rules/tools { Tool }
 import ./words
 
-pub view Chart(mouth: [Tooth], in_reach: [Tool], procedure: Procedure?) {
+pub view Chart(
+  mouth: [Tooth],
+  in_reach: [Tool],
+  procedure: Procedure?,
+  asked: Int?,
+  on.point: Int,
+) {
   <section class="paper" aria-label="Dr. Plover's chart">
     <h2 id="remaining">{words.teeth_to_go(mouth.count(tooth => not tooth.is_sound()))}</h2>
     <ol class="teeth" aria-label="Teeth">
       for position, tooth in mouth key position {
-        <ToothCell tooth={tooth} is_current={procedure?.tooth == position}/>
+        <ToothCell
+          tooth={tooth}
+          number={position + 1}
+          is_current={procedure?.tooth == position}
+          is_asked={asked == position}
+          on.point={on.point(position)}
+        />
       }
     </ol>
     <p id="procedure">
@@ -31,13 +43,27 @@ pub view Chart(mouth: [Tooth], in_reach: [Tool], procedure: Procedure?) {
   </section>
 }
 
-view ToothCell(tooth: Tooth, is_current: Bool) {
-  if tooth.needs is some(treatment) {
-    <li class="ailing" class.current={is_current}>
-      <div style.width="{tooth.progress * 100 / treatment.work}%"></div>
-      <span>{words.ailment(treatment)}</span>
-    </li>
-  } else {
-    <li><Icon name={icons.sparkles}/><span class="sr-only">"Sound"</span></li>
-  }
+// A sound tooth keeps its button, which may have the focus when she finishes it.
+view ToothCell(tooth: Tooth, number: Int, is_current: Bool, is_asked: Bool, on.point) {
+  <li class.ailing={not tooth.is_sound()} class.current={is_current}>
+    <button
+      class="plain"
+      aria-pressed={is_asked}
+      aria-disabled={tooth.is_sound()}
+      tabindex={if tooth.is_sound() { -1 } else { 0 }}
+      on.click={on.point()}
+    >
+      if tooth.needs is some(treatment) {
+        <div style.width="{tooth.progress * 100 / treatment.work}%"></div>
+        <b>
+          if is_asked { <Icon name={icons.pointer}/> }
+          "{number} "
+        </b>
+        <span>{words.ailment(treatment)}</span>
+      } else {
+        <Icon name={icons.sparkles}/>
+        <span class="sr-only">"Sound"</span>
+      }
+    </button>
+  </li>
 }

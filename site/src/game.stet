@@ -64,6 +64,8 @@ pub fn let_go(grip: Grip) {
 
 pub fn interrupt() { @chair.interrupt() }
 
+pub fn point_at(position: Int) { @chair.point_at(position) }
+
 pub fn toggle_guide() {
   @chair.turn_guide(is_on: not @is_guided)
   @guide_setting.set(@is_guided)

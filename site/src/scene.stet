@@ -43,6 +43,8 @@ pub fn Scene.is_on_stroke(self) -> Bool {
   @ticks % stroke_ticks == 0 and @visit.is_dentist_working()
 }
 
+pub fn Scene.point_at(edit self, position: Int) { @visit.point_at(position) }
+
 pub fn Scene.step(edit self, is_held: Bool) -> Event? {
   // The page's visit moves on by just one step of the rules, and the page hears what happened.
   claim identical((@visit, result), stepped(old @visit, is_held))
