@@ -1,6 +1,6 @@
 import ./rules/appointments { Appointment }
 
-type Move = press | release | interrupt | turn(is_on: Bool) | wait(ticks: u8)
+type Move = press | release | interrupt | turn(is_on: Bool) | point(u8) | wait(ticks: u8)
 type Moves = List<Move> where it.size <= 40
 
 test "the guide changes nothing, tells the truth, and is counted whenever it shows" (
@@ -29,6 +29,10 @@ test "the guide changes nothing, tells the truth, and is counted whenever it sho
         plain.interrupt()
       }
       :turn(is_on) => played.turn_guide(is_on)
+      :point(drawn) => {
+        played.point_at(drawn % 8)
+        plain.point_at(drawn % 8)
+      }
       :wait(ticks) => for _ in 0..ticks {
         expect played.tick() == plain.tick()
         if played.guide.showing() is not none { has_shown = true }

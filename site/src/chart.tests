@@ -2,7 +2,9 @@ import test_tabs { BrowserTab, becomes_true, css, open_blank_tab, wait }
 import ./helpers { PlainWobble, open_game, open_on_the_tick }
 import ./wobble { Wobble }
 
-test "the chart follows the work, and a flinch takes none of it back" with test_tabs {
+with test_tabs, Wobble = PlainWobble {}
+
+test "the chart follows the work, and a flinch takes none of it back" {
   set_time_limit(120s)
   tab = open_game()
   expect tab.texts(css(".teeth li")).join(" ")
@@ -22,7 +24,7 @@ test "the chart follows the work, and a flinch takes none of it back" with test_
   expect tab.is_visible("2 teeth to go")
 }
 
-test "once the drill is batted to her, she chooses the tooth that needs it" with test_tabs {
+test "once the drill is batted to her, she chooses the tooth that needs it" {
   set_time_limit(120s)
   tab = open_game()
   wait(1s)
@@ -50,8 +52,7 @@ fn marked_and_doing(tab: BrowserTab) -> List<Text> {
   tab.texts(css(".teeth [aria-pressed=true], #procedure"))
 }
 
-test "a tooth that's clicked is marked until it's sound, and Space still holds"
-    with test_tabs, Wobble = PlainWobble {} {
+test "a tooth that's clicked is marked until it's sound, and Space still holds" {
   set_time_limit(120s)
   tab = open_on_the_tick()
   expect marked_and_doing(tab) == ["Scaling with the scaler"]
@@ -69,7 +70,7 @@ test "a tooth that's clicked is marked until it's sound, and Space still holds"
   expect tab.texts(css("#hold, #total")) == ["Hold still", "£4"]
 }
 
-test "Enter presses a tooth that has the focus, and Space doesn't" with test_tabs {
+test "Enter presses a tooth that has the focus, and Space doesn't" {
   set_time_limit(120s)
   tab = open_game()
   tab.press_in(cell(4), "enter")
@@ -88,7 +89,7 @@ fn open_on_touch_screen() -> BrowserTab {
   tab
 }
 
-test "a tooth can be tapped, and a new visit starts with none marked" with test_tabs {
+test "a tooth can be tapped, and a new visit starts with none marked" {
   set_time_limit(120s)
   tab = open_on_touch_screen()
   tab.tap("The toffee cart")
@@ -98,4 +99,104 @@ test "a tooth can be tapped, and a new visit starts with none marked" with test_
   tab.tap("Start again")
   expect marked_and_doing(tab) == ["Drilling with the drill"]
   expect tab.texts(css(".current")) == ["1 Decay"]
+}
+
+test "each of the keys 1 to 8 points at its own tooth, once for each press" {
+  set_time_limit(120s)
+  tab = open_on_the_tick()
+  tab.click("The whole knight")
+  for number in 1..=8 {
+    tab.key_down("{number}")
+    tab.key_repeat("{number}")
+    tab.key_up("{number}")
+    expect tab.texts(css("[aria-pressed=true] b")) == ["{number}"]
+    expect tab.attribute(cell(number), "aria-pressed") == "true"
+  }
+
+  for other_key in ["0", "9", "ctrl+1", "alt+2"] {
+    tab.press(other_key)
+    expect tab.texts(css("[aria-pressed=true] b")) == ["8"]
+  }
+}
+
+test "the guide foresees a hold that starts with the tooth that's asked for" {
+  set_time_limit(120s)
+  tab = open_on_the_tick()
+  tab.click("The toffee cart")
+  tab.press("2")
+  tab.key_down("space")
+  expect tab.texts(css("#countdown")) == ["Last chance in 3.9 s"]
+  wait(2900ms)
+  expect marked_and_doing(tab) == ["Drilling with the drill"]
+  expect tab.texts(cell(2)) == ["Sound"] and tab.texts(css(".current")) == ["1 Decay"]
+  wait(2200ms)
+  expect tab.texts(css("#total")) == ["£179"]
+}
+
+test "a request can be replaced during a flinch, and she comes back to what she left" {
+  set_time_limit(120s)
+  tab = open_on_the_tick()
+  tab.set_frame_rate(20)
+  tab.press("4")
+  tab.key_down("space")
+  wait(1350ms)
+  tab.key_up("space")
+  expect marked_and_doing(tab) == ["4 Stain", "Polishing with the brush"]
+  expect tab.attribute(css(".current div"), "style") == "width: 40%;"
+  tab.press("2")
+  expect marked_and_doing(tab) == ["2 Tartar", "Scaling with the scaler"]
+  expect tab.texts(css("#total")) == ["£4"]
+
+  wait(1s)
+  tab.key_down("space")
+  wait(3850ms)
+  expect marked_and_doing(tab) == ["2 Stain", "Polishing with the brush"]
+  wait(2500ms)
+  expect marked_and_doing(tab) == ["Polishing with the brush"]
+  expect tab.texts(css(".current")) == ["4 Stain"]
+  expect tab.attribute(css(".current div"), "style") == "width: 40%;"
+}
+
+test "a request that's taken back leaves the visit as it would have been, and unaided" {
+  set_time_limit(5m)
+  tab = open_on_the_tick()
+  tab.resize(600, 900)
+  for key in ["g", "4", "1"] { tab.press(key) }
+  expect marked_and_doing(tab) == ["4 Stain", "Polishing with the brush"]
+  tab.press("4")
+  expect marked_and_doing(tab) == ["Scaling with the scaler"]
+  tab.key_down("space")
+  wait(31s)
+  expect tab.texts(css("#total")) == ["£232"] and tab.has_text(css(".farewell"), "unaided")
+}
+
+test "pointing does nothing during a hold, paused or not" {
+  set_time_limit(120s)
+  tab = open_on_the_tick()
+  tab.key_down("space")
+  wait(1s)
+  tab.press("4")
+  expect marked_and_doing(tab) == ["Scaling with the scaler"] and tab.is_visible("Let go to flinch")
+  tab.press("?")
+  tab.key_up("space")
+  tab.click("I'll be good")
+  tab.click(cell(4))
+  wait(500ms)
+  expect marked_and_doing(tab) == ["Scaling with the scaler"]
+  expect tab.texts(css("#hold, #total")) == ["Paused. Hold to go on", "£0"]
+}
+
+test "pointing does nothing behind a dialog, and works in a paused flinch without ending the pause" {
+  set_time_limit(120s)
+  (opener, closer) = each(("?", "I'll be good"), ("r", "Stay"))
+  tab = open_on_the_tick()
+  for key in ["4", "space", opener, "2"] { tab.press(key) }
+  tab.click(css("dialog[open] h2"))  // This takes the focus off its button.
+  tab.press("7")
+  tab.click(closer)
+  expect marked_and_doing(tab) == ["4 Stain", "Polishing with the brush"]
+  tab.press("2")
+  wait(1s)
+  expect marked_and_doing(tab) == ["2 Tartar", "Scaling with the scaler"]
+  expect tab.is_visible("Paused. Hold to go on")
 }

@@ -1,4 +1,4 @@
-// The small buttons in the header, their keys, and the help that one of them opens.
+// The small buttons in the header, the keys for them and for the teeth, and the help.
 import icons { Icon }
 import widgets/dialog
 import widgets/shortcuts { Command }
@@ -9,7 +9,7 @@ import ./rules/bill { tea_price }
 import ./sound
 import ./words { money }
 
-type Action = restart | guide | mute | help
+type Action = restart | guide | mute | help | point(position: Int)
 
 const commands = [
   Command { id: Action.restart, label: "Start again", keys: "r" },
@@ -18,11 +18,19 @@ const commands = [
   Command { id: Action.help, label: "How to play", keys: "?" },
 ]
 
+// The help gives these in one sentence, so they stay off its sheet.
+const tooth_commands = List.filled_by(8, position => Command {
+  id: Action.point(position),
+  label: "Tooth {position + 1}",
+  keys: "{position + 1}",
+})
+
 var listener = shortcuts.Listener()
 var shows_help = false
 
 pub fn press_shortcut(event: KeyEvent) {
-  if not event.repeat and @listener.press(event, commands) is some(chosen) { perform(chosen) }
+  if event.repeat { return }
+  if @listener.press(event, tooth_commands + commands) is some(chosen) { perform(chosen) }
 }
 
 fn perform(chosen: Action) {
@@ -30,6 +38,7 @@ fn perform(chosen: Action) {
     :restart => reception.book(game.appointment)
     :guide => game.toggle_guide()
     :mute => sound.toggle_mute()
+    :point(position) => game.point_at(position)
     :help => {
       game.interrupt()
       @shows_help = true
@@ -97,6 +106,10 @@ view Help() {
       <li>
         <b>"Hit the lamp"</b>
         " and it spins away, which slows her too. Hit it again to bring it back."
+      </li>
+      <li>
+        <b>"Ask for a tooth"</b>
+        " between holds: click or tap it on her chart, or press its number, 1 to 8. She sees to it first, but won't use her beak on it while she has the tool for another. Point at it again to take that back."
       </li>
       <li>
         <b>"The guide"</b>

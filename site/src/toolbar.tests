@@ -167,6 +167,13 @@ test "the help explains the guide, and lists its key" {
   }
 }
 
+test "the help explains how to ask for a tooth" {
+  set_time_limit(120s)
+  tab = open_game()
+  tab.press("?")
+  expect tab.is_visible("Ask for a tooth") and tab.has_text(css("dialog"), "1 to 8")
+}
+
 test "the help opens at its top, though it's longer than a phone's screen" {
   set_time_limit(120s)
   (width, height) = each((1280, 720), (360, 640), (800, 390))
