@@ -41,6 +41,7 @@ li { margin: 0 }
 [aria-pressed=true] b { background: var(--ink); color: var(--paper) }
 
 #procedure { margin: 0.5rem 0; font-weight: bold }
+#waiting { margin: -0.4rem 0 0.5rem }
 
 .tools { display: flex; gap: 0.25rem }
 

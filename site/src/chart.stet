@@ -32,6 +32,12 @@ pub view Chart(
         "One last flinch to let out"
       }
     </p>
+    // She only passes over the tooth that's asked for when she can't reach its tool.
+    if asked is some(position)
+        and procedure?.tooth != position
+        and mouth.get(position)?.needs is some(treatment) {
+      <p id="waiting">"Tooth {position + 1} is waiting for the {treatment.tool.label}"</p>
+    }
     <ul class="tools" aria-label="Tools">
       for tool in Tool.all {
         <li class.astray={not in_reach.has(tool)}>

@@ -43,13 +43,13 @@ test "once the drill is batted to her, she chooses the tooth that needs it" {
 
 fn cell(number: Int) -> Text { css(".teeth li:nth-child({number}) button") }
 
-// Each tooth that's marked as asked for, and then the line about what she's doing.
+// Each tooth that's marked as asked for, and then the lines about what she's doing.
 fn marked_and_doing(tab: BrowserTab) -> List<Text> {
   // The mark is a hand for the eye, and a pressed button for a screen reader.
   expect tab.count(css(".ailing svg"))
     == tab.count(css(".teeth [aria-pressed=true] svg"))
     == tab.count(css(".teeth [aria-pressed=true]"))
-  tab.texts(css(".teeth [aria-pressed=true], #procedure"))
+  tab.texts(css(".teeth [aria-pressed=true], #procedure, #waiting"))
 }
 
 test "a tooth that's clicked is marked until it's sound, and Space still holds" {
@@ -199,4 +199,18 @@ test "pointing does nothing behind a dialog, and works in a paused flinch withou
   wait(1s)
   expect marked_and_doing(tab) == ["2 Tartar", "Scaling with the scaler"]
   expect tab.is_visible("Paused. Hold to go on")
+}
+
+test "a request waits for its tool, and the chart says so until she has it" {
+  set_time_limit(120s)
+  tab = open_on_the_tick()
+  tab.press("7")
+  expect marked_and_doing(tab)
+    == ["7 Decay", "Scaling with the scaler", "Tooth 7 is waiting for the drill"]
+
+  // This fetches the drill, just before she would have finished polishing tooth 2.
+  tab.key_down("space")
+  wait(6200ms)
+  tab.key_up("space")
+  expect marked_and_doing(tab) == ["7 Decay", "Drilling with the drill"]
 }
