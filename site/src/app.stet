@@ -47,6 +47,7 @@ view Paperwork() {
         in_reach={game.scene.visit.room.in_reach}
         procedure={game.procedure}
         asked={game.scene.visit.asked}
+        is_held={game.is_held}
         on.point={game.point_at(value)}
       />
     }

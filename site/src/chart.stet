@@ -10,6 +10,7 @@ pub view Chart(
   in_reach: [Tool],
   procedure: Procedure?,
   asked: Int?,
+  is_held: Bool,
   on.point: Int,
 ) {
   <section class="paper" aria-label="Dr. Plover's chart">
@@ -21,7 +22,14 @@ pub view Chart(
           number={position + 1}
           is_current={procedure?.tooth == position}
           is_asked={asked == position}
-          on.point={on.point(position)}
+          on.click={on.point(position)}
+          // A tap makes no click while another finger is down, as one may be during a flinch.
+          on.touchend={
+            if is_held {
+              event.prevent_default()
+              on.point(position)
+            }
+          }
         />
       }
     </ol>
@@ -50,14 +58,14 @@ pub view Chart(
 }
 
 // A sound tooth keeps its button, which may have the focus when she finishes it.
-view ToothCell(tooth: Tooth, number: Int, is_current: Bool, is_asked: Bool, on.point) {
+view ToothCell(tooth: Tooth, number: Int, is_current: Bool, is_asked: Bool, ...button) {
   <li class.ailing={not tooth.is_sound()} class.current={is_current}>
     <button
       class="plain"
       aria-pressed={is_asked}
       aria-disabled={tooth.is_sound()}
       tabindex={if tooth.is_sound() { -1 } else { 0 }}
-      on.click={on.point()}
+      ...
     >
       if tooth.needs is some(treatment) {
         <div style.width="{tooth.progress * 100 / treatment.work}%"></div>

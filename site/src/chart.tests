@@ -214,3 +214,18 @@ test "a request waits for its tool, and the chart says so until she has it" {
   tab.key_up("space")
   expect marked_and_doing(tab) == ["7 Decay", "Drilling with the drill"]
 }
+
+test "a second finger can point during an outburst, while the first is still down" {
+  set_time_limit(120s)
+  tab = open_on_touch_screen()
+  tab.resize(1280, 720)
+  tab.tap("The toffee cart")
+  tab.finger_down(css("#hold"), 20, 20)
+  for (pause, marked) in [(1s, ""), (2900ms, "2 Stain")] {
+    wait(pause)
+    tab.finger_down(cell(2), 10, 10, finger: 2)
+    tab.finger_up(finger: 2)
+    expect tab.texts(css(".teeth [aria-pressed=true]")).join("") == marked
+    expect tab.is_visible("Let go to flinch")
+  }
+}
