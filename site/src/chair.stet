@@ -4,7 +4,7 @@ import ./rules/appointments { Appointment }
 import ./rules/guide { Guide }
 import ./rules/outlook { Outlook }
 import ./rules/records { Records }
-import ./rules/visit { Event, Visit, stepped }
+import ./rules/visit { Event, Visit, pointed, stepped }
 import ./scene { Scene }
 
 // The manticore holds still for as long as any key or finger is down.
@@ -112,7 +112,16 @@ pub fn Chair.turn_guide(edit self, is_on: Bool) {
   @guide.turn(is_on)
 }
 
-pub fn Chair.point_at(edit self, position: Int) { @scene.point_at(position) }
+pub fn Chair.point_at(edit self, position: Int) {
+  // The page's visit changes just as the rules say.
+  claim identical(@scene.visit, pointed(old @scene.visit, position))
+
+  // It never starts a hold, ends a pause or stops a visit from being unaided.
+  claim @scene.visit.phase == old @scene.visit.phase and @grips == old @grips
+  claim @is_paused == old @is_paused and @is_unaided() == old @is_unaided()
+
+  @scene.point_at(position)
+}
 
 pub fn Chair.tick(edit self) -> Event? {
   // The clock moves the visit on by one step of the rules, unless it's paused.

@@ -37,6 +37,7 @@ pub fn Appointment.begin(self, seed: Int) -> Visit {
   // Every visit starts at rest, with a clean bill and eight teeth, of which some need work.
   claim result.phase is :resting and result.flinches == 0 and result.room.broken == []
   claim result.teeth.size == 8 and result.teeth.any(tooth => tooth.needs is not none)
+  claim result.asked is none
 
   on_display = Object.all.filter(object => is_on_display(self, object))
   surgery = Room(on_display, tools_to_hand(self), has_light: self != :knight)

@@ -101,6 +101,14 @@ pub fn Visit.procedure(self) -> Procedure? {
   // She chooses from this visit's teeth, and from the tools that are in reach at this moment.
   claim dentist.is_good_choice(result, @teeth, @room.in_reach)
 
+  // She takes the tooth that he has asked for whenever she can, and otherwise keeps her own order.
+  claim if @asked is some(position)
+      and dentist.can_turn_to(@teeth[position], @teeth, @room.in_reach) {
+    result?.tooth == position
+  } else {
+    result == dentist.choose(@teeth, @room.in_reach)
+  }
+
   asked = @asked else return dentist.choose(@teeth, @room.in_reach)
   dentist.oblige(asked, @teeth, @room.in_reach)
 }
@@ -153,8 +161,27 @@ fn Visit.pace(self, procedure: Procedure) -> teeth.Pace {
 
 // Asks for a tooth, or takes the request back if it's the one that was asked for.
 pub fn Visit.point_at(edit self, position: Int) {
+  // It costs nothing, loses none of her work, and changes nothing else but the request.
+  claim @bill().total == old @bill().total and identical(@teeth, old @teeth)
+  claim identical(self, Visit { ..old self, asked: @asked })
+
+  // It works just between holds, and just on a tooth that needs work.
+  claim if @phase is :resting | :flinching(_)
+      and 0 <= position < @teeth.size
+      and not @teeth[position].is_sound() {
+    if old @asked == position { @asked is none } else { @asked == position }
+  } else {
+    @asked == old @asked
+  }
+
   if @phase is :holding(_) or @teeth.get(position)?.needs is none { return }
   @asked = if @asked == position { none } else { some(position) }
+}
+
+// The visit after pointing at a tooth.
+pub fn pointed(take visit: Visit, position: Int) -> Visit {
+  visit.point_at(position)
+  visit
 }
 
 // Moves on by one tick. Apart from pointing, it's the only way for other files to change a visit.
@@ -176,6 +203,13 @@ pub fn Visit.step(edit self, is_held: Bool) -> Event? {
     } else if is_held and old @is_dentist_working() and old @discomfort < unbearable {
       @teeth[i].work_left() < (old @teeth)[i].work_left()
     }
+  }
+
+  // A request stands until its tooth is sound, whatever happens, and none is made but by pointing.
+  claim if old @asked is some(position) and not @teeth[position].is_sound() {
+    @asked == position
+  } else {
+    @asked is none
   }
 
   // He flinches when a hold is let go or can't be borne, and at no other time.
