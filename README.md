@@ -42,6 +42,8 @@ A clear spell can be over before you've reacted to it, so the guide shows what's
 These are **proved**, about the code in site/src/rules/, chair.stet and game.stet:
 
 - **The dentist** chooses one of this visit's teeth that still needs work, as long as there is one. She only uses the right tool, and only if it's in reach at that moment. She falls back on her beak only when no remaining tooth has its tool in reach.
+- **A request** is for at most one tooth, and never a sound one. A visit starts with none, only pointing makes one, and it stands until that tooth is sound or you point again. She chooses that tooth whenever its tool is in reach, or no remaining tooth's is. Otherwise, and whenever there's no request, she chooses in her own order.
+- **Pointing** changes nothing in the visit but the request, so it costs nothing and loses none of her work. It makes, replaces or takes back a request just when he's at rest or flinching and the tooth needs work. It never starts a hold, ends a pause or stops a visit from being unaided.
 - **Her work.** Once she has leaned in, holding still below 100% always moves that tooth on. No other tooth changes, and none does at any other time. A flinch leaves every tooth just as it was. The work that's left on a tooth never grows, and a sound tooth stays sound.
 - **Holding.** At rest, a press always starts a hold, however brief it is. While he holds still below 100%, his discomfort rises. In the same direction, a flinch with more discomfort hits all that one with less would.
 - **A flinch** comes at once when the last key or finger is lifted from a hold, or when a hold reaches 100%, and at no other time. It starts from where the tail is, uses up all of his discomfort, and does to the room just what was forecast. Nothing else changes the room.
@@ -60,20 +62,21 @@ The proofs **stop** here:
 
 - They take "hits" as the rules work it out. That this agrees with the picture is only tested.
 - They take the tables of prices, names, and each treatment's tool as they're written.
-- They reach the presses, releases, interruptions and ticks that the page reports, each of which moves the visit by at most one step of the rules. No proof covers which of the browser's events are reported, what a view or the canvas shows, or the browser's storage.
+- They reach the presses, releases, pointing, interruptions and ticks that the page reports, each of which moves the visit by at most one step of the rules. No proof covers which of the browser's events are reported, what a view or the canvas shows, or the browser's storage.
 - That a finished visit is saved at all, and with its own total, is only tested. So is that an unaided one is saved as such.
 - They assume that the counts of ticks and flinches don't overflow, and don't rule out a panic in Stet's widgets. The one about the clock's saving rests on Stet's experimental model of a page.
 
 These are **only tested**:
 
-- Which tooth she prefers, which treatment follows which, how fast she works and his discomfort builds, the pinches and the tail's drift.
+- That a visit with no pointing plays as it did before there were requests, on nine whole visits that were recorded then.
+- Which tooth she prefers in her own order, which treatment follows which, how fast she works and his discomfort builds, the pinches and the tail's drift.
 - The wedge is drawn over just the points that the lash hits, to within a pixel and a half. Each thing counts as a circle, and is hit just if the wedge touches that.
 - Those tables, each appointment's room and verdicts, and that a careful player can make each par without breaking anything. Never letting go doesn't make par, and nor do tiny flinches.
 - The rest of the guide: which harm or help is named first, the marks for a pinch, the last tooth and the outburst, the trail, the countdown's words and figures, and that the beats come, and stop when they should.
 - That the ribbon draws each stretch and mark in its place, and is in view with the picture and the button at 1280x720, 360x640 and 800x390.
 - That the picture's labels are larger on a phone, keep clear of each other, and mark her when she only throws her tool.
-- What the page shows: the bill, the chart, the gauge, some of her remarks, and sample pixels of the picture, among them the wedge, the tail, each object and the shake.
-- The keys, the focus, the pointer and touch, what pauses the game, slow frames, and that each appointment's best bills are stored and shown, including one from before the guide.
+- What the page shows: the bill, the chart with its numbers and its mark, the gauge, some of her remarks, and sample pixels of the picture, among them the wedge, the tail, each object and the shake.
+- The keys, the focus, the pointer and touch, which tooth each points at, that none does behind a dialog, what pauses the game, slow frames, and that each appointment's best bills are stored and shown, including one from before the guide.
 - That some of the sounds are sent to the speaker when they should be, and that turning the sound off hushes it and sends no more.
 
 What the browser's audio makes of those tones and that hush is **checked by hand**, and so is how the animations move, apart from the shake.
@@ -88,6 +91,7 @@ What the browser's audio makes of those tones and that hush is **checked by hand
 - During a visit Space holds still, whichever button has the focus, unless a dialog is open. Enter presses the others. A key that was already down presses no button, and when a visit ends the focus moves to the farewell.
 - The guide keeps its place on the page while it's off, so that the button doesn't move. Turning it on in another tab turns it on in this one too, which counts if a hold is paused here.
 - The ribbon goes on framing the last chance after the last tooth is done.
+- A request alone doesn't put a visit under way, so starting again doesn't ask first.
 - A reload loses the visit, and starts again from the checkup. Only the best bills and the settings for the sound and the guide are saved.
 
 ## The code
@@ -95,7 +99,7 @@ What the browser's audio makes of those tones and that hush is **checked by hand
 - site/src/rules/ has the game, with no vars or views. Start at `Visit.step` in visit.stet.
 - site/src/rules/outlook.stet works out a whole hold as it begins. The ribbon (preview.stet), the trail and the beats all come from that.
 - site/src/scene.stet notes when things happened, and site/src/art/ draws the picture from that and the guide's outlook alone.
-- site/src/chair.stet turns presses, releases and interruptions into steps of the visit, and keeps the guide up with them.
+- site/src/chair.stet turns presses, releases and interruptions into steps of the visit, passes on the pointing, and keeps the guide in step.
 - site/src/game.stet has the state and the clock. The files beside it have the views, the words and the sound.
 
 The page uses Stet's look, data_table, tabs, dialog, tooltips, shortcuts and icons. It leaves out toasts, since Dr. Plover's caption already gives the news without covering anything. Space doesn't go through shortcuts, which hears a key go down but not come up.
