@@ -39,12 +39,12 @@ A clear spell can be over before you've reacted to it, so the guide shows what's
 
 ## The rules that it keeps
 
-These are **proved**, about the code in site/src/rules/, chair.stet and game.stet:
+These are **proved** about the game's rules, in site/src/rules/ and chair.stet. The page around them is mostly only tested, as the lists further down say.
 
 - **The dentist** chooses one of this visit's teeth that still needs work, as long as there is one. She only uses the right tool, and only if it's in reach at that moment. She falls back on her beak only when no remaining tooth has its tool in reach.
-- **A request** is for at most one tooth, and never a sound one. A visit starts with none, only pointing makes one, and it stands until that tooth is sound or you point again. She chooses that tooth whenever its tool is in reach, or no remaining tooth's is. Otherwise, and whenever there's no request, she chooses in her own order.
-- **Pointing** changes nothing in the visit but the request, so it costs nothing and loses none of her work. It makes, replaces or takes back a request just when he's at rest or flinching and the tooth needs work. It never starts a hold, ends a pause or stops a visit from being unaided.
-- **Her work.** Once she has leaned in, holding still below 100% always moves that tooth on. No other tooth changes, and none does at any other time. A flinch leaves every tooth just as it was. The work that's left on a tooth never grows, and a sound tooth stays sound.
+- **A request** is for at most one tooth, and never a sound one. A visit starts with none, only pointing makes one, and it stands until that tooth is sound or you point again. She chooses that tooth, unless its tool is out of reach and she has the tool for another. Then, and whenever there's no request, she chooses in her own order.
+- **Pointing** changes nothing in the visit but the request, so it costs nothing and loses none of her work. It works when he's at rest or flinching and the tooth needs work, and at no other time. It never starts a hold, ends a pause or stops a visit from being unaided.
+- **Her work.** Once she has leaned in, holding still below 100% always gets work done on the tooth that she has chosen. No other tooth changes, and none does at any other time. A flinch leaves every tooth just as it was. The work that's left on a tooth never grows, and a sound tooth stays sound.
 - **Holding.** At rest, a press always starts a hold, however brief it is. While he holds still below 100%, his discomfort rises. In the same direction, a flinch with more discomfort hits all that one with less would.
 - **A flinch** comes at once when the last key or finger is lifted from a hold, or when a hold reaches 100%, and at no other time. It starts from where the tail is, uses up all of his discomfort, and does to the room just what was forecast. Nothing else changes the room.
 - **An interruption** leaves the visit as it was. Until the next press, he neither flinches nor goes home.
@@ -52,19 +52,20 @@ These are **proved**, about the code in site/src/rules/, chair.stet and game.ste
 - **The bill.** A visit starts with a clean one. What's broken stays broken. Each object that's broken in this visit's room is on its bill exactly once, at its own price, and no other object is. Every flinch adds one £4 cup of tea, which stays on it. The items add up to the total, none is negative, and no two read alike.
 - **The end.** A visit ends just when the teeth are sound and the last flinch has played out. Whatever has happened, holding on gets there. After that, the bill can't change, and nothing counts as held.
 - **The guide's foresight.** For each moment from now to the outburst, it has just the lash and the outcome that come of holding on until then and letting go. It keeps in step with the visit, so a pause freezes it. Turning it on or off changes nothing in the visit, and doesn't interrupt a hold.
-- **The ribbon's stretches** cover the next three seconds, or up to the outburst, with no gap. Each is true of every moment in it. One is rated harmful just if it does harm, and clear just if it does nothing, and a breakage has its whole price.
-- **The last chance** is the last whole harmless spell of at least 0.15 s before the outburst. The time that's said to be left of it is all harmless, and keeping time with any beat leads to a harmless moment, 0.1 s before its end.
-- **Unaided.** A visit stops being unaided just when the guide is on during a hold, paused or not. The guide has nothing to show in a visit that's still unaided, and noting any other visit's bill leaves every unaided best alone.
-- **Best bills.** The clock only saves a bill for a visit that's over, and names the appointment being played. Noting a bill keeps the smaller one for that appointment, does the same for its unaided best just if the bill is unaided, and leaves the others alone.
+- **The ribbon's stretches** cover the next three seconds, or up to the outburst, with no gap. Each moment is rated harmful just if letting go then does harm, and clear just if it does nothing. A breakage has its whole price.
+- **The last chance** lasts at least 0.15 s. Letting go is harmless all through it, and where a fourth beat would fall. That it's the whole of the last such spell is only tested. The words round the time left up, so "0.1 s left" can mean as little as 0.01 s.
+- **Unaided.** A visit stops being unaided just when the guide is on during a hold, paused or not. Until then the guide has nothing to show, and after that the visit's bill can't change any unaided best.
+- **Best bills.** A bill is only saved when its visit is over. An appointment's best is then the smaller of that bill and its old best. So is its unaided best, if the bill is unaided. No other best changes.
 - **Indexes and sums** in the page's own code can't go out of range.
 
 The proofs **stop** here:
 
 - They take "hits" as the rules work it out. That this agrees with the picture is only tested.
 - They take the tables of prices, names, and each treatment's tool as they're written.
-- They reach the presses, releases, pointing, interruptions and ticks that the page reports, each of which moves the visit by at most one step of the rules. No proof covers which of the browser's events are reported, what a view or the canvas shows, or the browser's storage.
-- That a finished visit is saved at all, and with its own total, is only tested. So is that an unaided one is saved as such.
-- They assume that the counts of ticks and flinches don't overflow, and don't rule out a panic in Stet's widgets. The one about the clock's saving rests on Stet's experimental model of a page.
+- They say what the rules do with each press, release, pointing, interruption, switch of the guide and tick of the clock. That the page passes on the right ones and no others, in game.stet and the views, is only tested. So are starting a new visit, and that a tick takes 0.01 s.
+- They don't cover what a view or the canvas shows, or the browser's storage.
+- That a finished visit is saved at all, under its own appointment and with its own total, is only tested. So is that an unaided one is saved as such.
+- They assume that the counts of ticks and flinches don't overflow, and don't rule out a panic in Stet's widgets. The one about when a bill is saved rests on Stet's experimental model of a page.
 
 These are **only tested**:
 
@@ -72,7 +73,7 @@ These are **only tested**:
 - Which tooth she prefers in her own order, which treatment follows which, how fast she works and his discomfort builds, the pinches and the tail's drift.
 - The wedge is drawn over just the points that the lash hits, to within a pixel and a half. Each thing counts as a circle, and is hit just if the wedge touches that.
 - Those tables, each appointment's room and verdicts, and that a careful player can make each par without breaking anything. Never letting go doesn't make par, and nor do tiny flinches.
-- The rest of the guide: which harm or help is named first, the marks for a pinch, the last tooth and the outburst, the trail, the countdown's words and figures, and that the beats come, and stop when they should.
+- The rest of the guide: which harm or help is named, the marks for a pinch, the last tooth and the outburst, the trail, the countdown's words and figures, and that the beats come, and stop when they should.
 - That the ribbon draws each stretch and mark in its place, and is in view with the picture and the button at 1280x720, 360x640 and 800x390.
 - That the picture's labels are larger on a phone, keep clear of each other, and mark her when she only throws her tool.
 - What the page shows: the bill, the chart with its numbers and its mark, the gauge, some of her remarks, and sample pixels of the picture, among them the wedge, the tail, each object and the shake.
