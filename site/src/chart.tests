@@ -1,5 +1,5 @@
-import test_tabs { BrowserTab, becomes_true, css, open_blank_tab, wait }
-import ./helpers { PlainWobble, open_game, open_on_the_tick }
+import test_tabs { BrowserTab, becomes_true, css, wait }
+import ./helpers { PlainWobble, open_game, open_on_the_tick, open_on_touch_screen }
 import ./wobble { Wobble }
 
 with test_tabs, Wobble = PlainWobble {}
@@ -79,14 +79,6 @@ test "Enter presses a tooth that has the focus, and Space doesn't" {
   tab.key_up("space")
   expect marked_and_doing(tab) == ["4 Stain", "Polishing with the brush"]
   expect tab.texts(css("#total")) == ["£4"]
-}
-
-fn open_on_touch_screen() -> BrowserTab {
-  tab = open_blank_tab()
-  tab.add_touch_screen()
-  tab.visit("/")
-  tab.set_frame_rate(10)
-  tab
 }
 
 test "a tooth can be tapped, and a new visit starts with none marked" {

@@ -1,4 +1,4 @@
-import test_tabs { BrowserTab, css, open_tab, wait }
+import test_tabs { BrowserTab, css, open_blank_tab, open_tab, wait }
 import ./wobble { Wobble }
 
 // Fewer frames make a long test quicker, and the game still runs at its full speed.
@@ -34,6 +34,14 @@ pub PlainWobble is Wobble {
 // Each frame is just ten ticks, so after any tenths of a second the game is at a known tick.
 pub fn open_on_the_tick() -> BrowserTab {
   tab = open_tab("/")
+  tab.set_frame_rate(10)
+  tab
+}
+
+pub fn open_on_touch_screen() -> BrowserTab {
+  tab = open_blank_tab()
+  tab.add_touch_screen()
+  tab.visit("/")
   tab.set_frame_rate(10)
   tab
 }
