@@ -112,3 +112,131 @@ test "a double click on Next appointment begins the toffee cart at rest" {
   wait(2s)
   expect standing(tab) == ["Hold still", "0%", "£0"] and tab.is_visible("5 teeth to go")
 }
+
+// Everything that the page shows, and which control has the focus.
+fn seen(tab: BrowserTab) -> (Text, List<Text>) { (tab.screen(), tab.texts(css(":focus"))) }
+
+// Clicks the spot, and then presses it twice more, the last time for longer than the half second.
+fn expect_only_one_click(tab: BrowserTab, device: Device, spot: Spot) {
+  click_at(tab, device, spot)
+  wait(100ms)
+  after_one = seen(tab)
+  click_at(tab, device, spot)
+  wait(200ms)
+  press(tab, device, spot)
+  wait(700ms)
+  expect (spot, seen(tab)) == (spot, after_one)
+  lift(tab, device)
+  wait(100ms)
+  expect (spot, seen(tab)) == (spot, after_one)
+}
+
+test "more clicks on any button of a dialog do no more than the first" {
+  set_time_limit(5m)
+  device = each(Device.mouse, Device.finger)
+  (width, height) = each((1280, 720), (360, 640), (800, 390))
+  tab = open_for(device, width, height)
+  tab.press("space")
+  for (key, answer) in [("?", "I'll be good"), ("r", "Stay"), ("r", "Leave")] {
+    tab.press(key)
+    wait(300ms)
+    expect_only_one_click(tab, device, middle(tab, answer))
+    expect tab.count(css("dialog[open]")) == 0
+  }
+}
+
+test "more clicks outside the help do nothing to whichever control was behind it" {
+  set_time_limit(5m)
+  device = each(Device.mouse, Device.finger)
+  tab = open_for(device, 1920, 900)
+  tab.press("?")
+  wait(300ms)
+  help = tab.bounding_box(css("dialog[open]"))
+  tab.press("escape")
+  spots = tab.bounding_boxes(css("button, canvas"))
+    .map(box => Spot { x: box.x + 10.0, y: box.y + 10.0 })
+    .filter(spot => spot.x < help.x or spot.x > help.x + help.width)
+
+  // That's the picture, the button, the toolbar and the teeth.
+  expect spots.size >= 14
+  for spot in spots {
+    tab.press("?")
+    wait(300ms)
+    expect_only_one_click(tab, device, spot)
+    expect tab.count(css("dialog[open]")) == 0
+  }
+}
+
+test "more clicks on anything that starts the next visit do no more than the first" {
+  set_time_limit(10m)
+  (device, width, height, starter) = each(
+    (Device.mouse, 1280, 720, "Next appointment"),
+    (Device.mouse, 800, 390, "Try again"),
+    (Device.finger, 360, 640, "Try again"),
+    (Device.finger, 800, 390, "Next appointment"),
+  )
+  tab = open_for(device, width, height)
+  finish_the_checkup(tab)
+  expect_only_one_click(tab, device, middle(tab, starter))
+  expect standing(tab) == ["Hold still", "0%", "£0"]
+}
+
+test "a press after an answer is left out just if it's within half a second and 40 pixels" {
+  set_time_limit(5m)
+  device = each(Device.mouse, Device.finger)
+  tab = open_for(device, 1280, 720)
+  tab.key_down("space")
+  wait(200ms)
+  for (pause, across, down, works) in [
+    (0ms, 0.0, 0.0, false),
+    (490ms, 0.0, 0.0, false),
+    (510ms, 0.0, 0.0, true),
+    (100ms, -40.0, 0.0, false),
+    (100ms, -41.0, 0.0, true),
+    (100ms, 0.0, 40.0, false),
+    (100ms, 0.0, 41.0, true),
+    (490ms, 28.0, -28.0, false),
+    (0ms, 29.0, -29.0, true),
+  ] {
+    tab.press("r")
+    tab.key_up("space")
+    wait(600ms)
+    spot = middle(tab, "Stay")
+    click_at(tab, device, spot)
+    wait(pause)
+    press(tab, device, Spot { x: spot.x + across, y: spot.y + down })
+    is_holding = standing(tab)[0] == "Let go to flinch"
+    expect (pause, across, down, is_holding) == (pause, across, down, works)
+
+    // Space keeps the hold, so that lifting lets nothing out.
+    tab.key_down("space")
+    lift(tab, device)
+  }
+}
+
+test "a press works at once if a key closed the dialog, whatever was clicked just before" {
+  set_time_limit(120s)
+  (opener, closer) = each(("?", "escape"), ("r", "escape"), ("r", "enter"))
+  tab = open_for(:mouse, 1280, 720)
+  spot = middle(tab, css("canvas"))
+  click_at(tab, :mouse, spot)
+  tab.press(opener)
+  tab.press(closer)
+  press(tab, :mouse, spot)
+  expect standing(tab) == ["Let go to flinch", "0%", "£4"]
+}
+
+test "a press that's left out neither keeps up a hold nor pauses it" {
+  set_time_limit(120s)
+  is_canceled = each(false, true)
+  tab = open_for(:finger, 1280, 720)
+  ask_to_leave_at_four_seconds(tab)
+  spot = middle(tab, "Stay")
+  click_at(tab, :finger, spot)
+  press(tab, :finger, spot)
+  tab.key_down("space")
+  if is_canceled { tab.cancel_touch() }
+  expect standing(tab) == ["Let go to flinch", "71%", "£0"]
+  tab.key_up("space")
+  expect standing(tab) == ["Hold still", "0%", "£32"]
+}
