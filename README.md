@@ -19,6 +19,10 @@ It's written in Stet, whose pages are experimental. It has only been tried in Ch
 
 - **Should a request make her use her beak?** A request has her see a tooth through, but an older rule says that she only uses her beak when no remaining tooth has its tool in reach. They clash when the tooth that's asked for lacks its tool and another tooth has its own, as with tooth 7 at the start of the checkup. There the older rule is kept, and the request waits.
 
+## Clicks and taps
+
+- **A double click counts once.** For half a second after a click or a tap closes a dialog, or presses "Next appointment" or "Try again", a press of the mouse or a finger within 40 pixels of that spot does nothing, however long it's kept down. Presses elsewhere, and keys, work at once.
+
 ## Asking for a tooth
 
 Click or tap a tooth that needs work on her chart, or press its number. The upper teeth are 1 to 4 from the left, and the lower ones are 5 to 8. The chart marks it, and she turns to it, even if another is half done. She sees it through until it's sound, and then goes back to her own order.
@@ -78,6 +82,7 @@ These are **only tested**:
 - That the picture's labels are larger on a phone, keep clear of each other, and mark her when she only throws her tool.
 - What the page shows: the bill, the chart with its numbers and its mark, the gauge, some of her remarks, and sample pixels of the picture, among them the wedge, the tail, each object and the shake.
 - The keys, the focus, the pointer and touch, which tooth each points at, that none does behind a dialog, what pauses the game, slow frames, and that each appointment's best bills are stored and shown, including one from before the guide.
+- That a double click on an answer, or on a button that starts the next visit, does no more than one click, and so adds nothing to the bill.
 - That some of the sounds are sent to the speaker when they should be, and that turning the sound off hushes it and sends no more.
 
 What the browser's audio makes of those tones and that hush is **checked by hand**, and so is how the animations move, apart from the shake.
@@ -101,6 +106,7 @@ What the browser's audio makes of those tones and that hush is **checked by hand
 - site/src/rules/outlook.stet works out a whole hold as it begins. The ribbon (preview.stet), the trail and the beats all come from that.
 - site/src/scene.stet notes when things happened, and site/src/art/ draws the picture from that and the guide's outlook alone.
 - site/src/chair.stet turns presses, releases and interruptions into steps of the visit, passes on the pointing, and keeps the guide in step.
+- site/src/double_clicks.stet hears each press before any control does. Whatever closes a dialog has to call its `guard_spot`.
 - site/src/game.stet has the state and the clock. The files beside it have the views, the words and the sound.
 
 The page uses Stet's look, data_table, tabs, dialog, tooltips, shortcuts and icons. It leaves out toasts, since Dr. Plover's caption already gives the news without covering anything. Space doesn't go through shortcuts, which hears a key go down but not come up.

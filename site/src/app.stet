@@ -5,6 +5,7 @@ import widgets/dialog
 import widgets/tabs
 import ./chart { Chart }
 import ./controls { Controls, HoldArea }
+import ./double_clicks
 import ./game
 import ./invoice { Invoice }
 import ./reception { AppointmentTabs, Farewell, NextSteps }
@@ -17,7 +18,10 @@ with Speaker = BrowserSpeaker {}, Wobble = RandomWobble {}
 
 view Page() {
   <main
-    on.mount={controls.ignore_repeats()}
+    on.mount={
+      controls.ignore_repeats()
+      double_clicks.listen()
+    }
     on.keydown={
       if event.key == " " { controls.press_key(event) } else { toolbar.press_shortcut(event) }
     }

@@ -1,6 +1,7 @@
 // Choosing an appointment, and what's on offer when one is over.
 import widgets/dialog
 import widgets/tabs
+import ./double_clicks
 import ./game
 import ./rules/appointments { Appointment }
 import ./words { money }
@@ -17,6 +18,7 @@ pub action book(appointment: Appointment) {
       accept: "Leave",
       decline: "Stay",
     )
+    double_clicks.guard_spot()
     if not is_sure { return }
   }
 
@@ -57,6 +59,7 @@ pub view Farewell() {
 pub view NextSteps() {
   // These buttons are below the bill, which on a phone is a long way from the picture.
   fn return_to_chair(appointment: Appointment) {
+    double_clicks.guard_spot()
     book(appointment)
     Window.scroll_into_view("appointments")
   }

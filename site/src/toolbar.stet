@@ -3,6 +3,7 @@ import icons { Icon }
 import widgets/dialog
 import widgets/shortcuts { Command }
 import widgets/tooltips
+import ./double_clicks
 import ./game
 import ./reception
 import ./rules/bill { tea_price }
@@ -82,8 +83,13 @@ view IconButton(label: Str, does: Action, children: view(), ...button) {
   </button>
 }
 
+fn close_help() {
+  @shows_help = false
+  double_clicks.guard_spot()
+}
+
 view Help() {
-  <dialog.Dialog aria-label="How to be a good patient" on.close={@shows_help = false}>
+  <dialog.Dialog aria-label="How to be a good patient" on.close={close_help()}>
     <h2>"How to be a good patient"</h2>
     <p>"Get every tooth mended, and go home with the smallest bill that you can."</p>
     <ul class="advice">
@@ -125,6 +131,6 @@ view Help() {
       </li>
     </ul>
     <shortcuts.Sheet commands={commands} class="wide-only"/>
-    <footer><button class="primary" on.click={@shows_help = false}>"I'll be good"</button></footer>
+    <footer><button class="primary" on.click={close_help()}>"I'll be good"</button></footer>
   </dialog.Dialog>
 }
