@@ -1,7 +1,8 @@
 #!/usr/bin/env node
 // Plays the same visit with and without harm to its canvases, and compares every pixel.
-import { deepEqual } from "node:assert/strict"
+import { deepEqual, equal } from "node:assert/strict"
 import { setTimeout as sleep } from "node:timers/promises"
+import { isDeepStrictEqual } from "node:util"
 import { with_chromium } from "./chromium.mjs"
 
 // This runs in the page, before its own code.
@@ -29,6 +30,21 @@ function prepare_page() {
     const context = get_context.apply(this, options)
     contexts.add(context)
     return context
+  }
+
+  // The browser may take any of the canvases away, and give each back at its own time.
+  window.wipe = is_chosen => {
+    for (const context of [...contexts].filter(each => is_chosen(each.canvas))) {
+      context.canvas.dispatchEvent(new Event("contextlost"))
+      context.reset()
+      context.canvas.dispatchEvent(new Event("contextrestored"))
+    }
+  }
+
+  window.scribble = () => {
+    const context = document.querySelector("canvas").getContext("2d")
+    context.fillStyle = "magenta"
+    context.fillRect(0, 0, context.canvas.width, context.canvas.height)
   }
 
   // Reading the canvas itself would make Chromium take it off the GPU.
@@ -82,10 +98,49 @@ await with_chromium(async (address, send) => {
     return run("look()")
   }
 
+  // The room is gloomy, and is seen at rest, in a hold, at a new size, in a shake and paused.
+  async function tour(harm) {
+    await open_game()
+    await run(`document.querySelector("[role=tab]:last-of-type").click()`)
+    const sights = []
+    for (const step of [
+      () => frames(1),
+      () => space("keyDown"),
+      () => resize(701, 900),
+      async () => { while ((await run("look()")).words[2] === "£0") await frames(1) },
+      () => {},
+      () => run(`dispatchEvent(new Event("blur"))`),
+    ]) {
+      await step()
+      await harm()
+      await frames(1)
+      sights.push(await run("look()"))
+    }
+
+    return sights
+  }
+
   await send("Page.enable")
   await send("Page.addScriptToEvaluateOnNewDocument", { source: `(${prepare_page})()` })
 
   const unharmed = await hold_for_four_seconds(() => {})
   deepEqual(unharmed.words, ["Let go to flinch", "71%", "£0"])
   deepEqual(await hold_for_four_seconds(reset_graphics), unharmed)
+
+  const harms = {
+    "a reset of the graphics": reset_graphics,
+    "the loss of the canvas on the page": () => run("wipe(canvas => canvas.isConnected)"),
+    "the loss of every other canvas": () => run("wipe(canvas => !canvas.isConnected)"),
+    "a different frame before": () => run("scribble()"),
+  }
+  const expected = await tour(() => {})
+  equal(expected.at(-1).words[0], "Paused. Hold to go on")
+  const spoiled = []
+  for (const [name, harm] of Object.entries(harms)) {
+    for (const [step, sight] of (await tour(harm)).entries()) {
+      if (!isDeepStrictEqual(sight, expected[step])) spoiled.push(`${name}, at step ${step + 1}`)
+    }
+  }
+
+  deepEqual(spoiled, [])
 })
