@@ -83,6 +83,7 @@ These are **only tested**:
 - What the page shows: the bill, the chart with its numbers and its mark, the gauge, some of her remarks, and sample pixels of the picture, among them the wedge, the tail, each object and the shake.
 - The keys, the focus, the pointer and touch, which tooth each points at, that none does behind a dialog, what pauses the game, slow frames, and that each appointment's best bills are stored and shown, including one from before the guide.
 - That a double click on an answer, or on a button that starts the next visit, does no more than one click, and so adds nothing to the bill.
+- That the picture is whole again in the next frame after the browser resets its graphics, with the visit unharmed, and that no frame keeps anything from an earlier one. test/picture.mjs does this on the built page.
 - That some of the sounds are sent to the speaker when they should be, and that turning the sound off hushes it and sends no more.
 
 What the browser's audio makes of those tones and that hush is **checked by hand**, and so is how the animations move, apart from the shake.

@@ -106,7 +106,7 @@ await with_chromium(async (address, send) => {
     for (const step of [
       () => frames(1),
       () => space("keyDown"),
-      () => resize(701, 900),
+      () => resize(361, 700),
       async () => { while ((await run("look()")).words[2] === "£0") await frames(1) },
       () => {},
       () => run(`dispatchEvent(new Event("blur"))`),

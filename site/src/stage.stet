@@ -8,6 +8,8 @@ import ./game
 // Prices and warnings are never smaller than this on the screen, however small the picture is.
 const least_text_pixels = 14.0
 
+var needs_backdrop = true
+
 pub view Stage() {
   <div class="stage">
     <canvas
@@ -21,11 +23,15 @@ pub view Stage() {
 
 fn animate(canvas: HTMLCanvasElement) {
   context = canvas.get_context("2d") else return
-  var painted_backdrop = backdrop.paint(canvas.width, canvas.height)
+  painted_backdrop = document.create_element("canvas")
+
+  // After it resets its graphics, the browser gives each canvas back blank, at its own time.
+  for lost in [canvas, painted_backdrop] { lost.on_contextrestored(_ => @needs_backdrop = true) }
   loop {
     _ = await Window.next_frame()
-    if fit_to_screen(canvas) {
-      painted_backdrop = backdrop.paint(canvas.width, canvas.height)
+    if fit_to_screen(canvas) or @needs_backdrop {
+      backdrop.paint(painted_backdrop, canvas.width, canvas.height)
+      @needs_backdrop = false
     }
 
     may_shake = not Window.matches_media("(prefers-reduced-motion: reduce)")

@@ -6,16 +6,13 @@ pub const width = 1200.0
 pub const height = 720.0
 
 // It's most of the picture's area, so it's painted once and then copied into each frame.
-pub fn paint(pixels_across: Int, pixels_down: Int) -> HTMLCanvasElement {
-  canvas = document.create_element("canvas")
+pub fn paint(canvas: HTMLCanvasElement, pixels_across: Int, pixels_down: Int) {
   canvas.width = pixels_across
   canvas.height = pixels_down
   if canvas.get_context("2d") is some(context) {
     pen = Pen { context }
     pen.at(0, 0, scale: F64(pixels_across) / width, () => draw(pen))
   }
-
-  canvas
 }
 
 fn draw(pen: Pen) {

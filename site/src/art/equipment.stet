@@ -50,11 +50,12 @@ pub fn draw_light(pen: Pen, scene: Scene) {
   turned = ease_out(scene.since(:lamp_spun), 1)
   gloom = if scene.visit.room.has_light { 1.0 - turned } else { turned }
   if gloom > 0.0 {
+    // It goes past the room's edges, which a shake brings into view.
     pen.box(
-      0,
-      0,
-      backdrop.width,
-      backdrop.height,
+      -50,
+      -50,
+      backdrop.width + 100.0,
+      backdrop.height + 100.0,
       "rgb(30 24 70 / {0.25 * gloom})",
       outlined: false,
     )

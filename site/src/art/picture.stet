@@ -23,10 +23,20 @@ pub fn draw(
 ) {
   force = if may_shake { scene.last_flinch?.lash.force else 0 } else { 0 }
   shake = F64(force) / 1000.0 * shudder(scene.since(:flinched), 50, 8)
+
+  // Nothing may show through from the last frame, even if the backdrop has been lost.
+  pen.context.clear_rect(0, 0, backdrop.width, backdrop.height)
+
+  // This fills the strip that a shake uncovers.
+  if shake.abs() > 0.1 { draw_backdrop(pen, painted_backdrop) }
   pen.at(shake, 0.4 * shake, () => {
-    pen.context.draw_image(painted_backdrop, 0, 0, backdrop.width, backdrop.height)
+    draw_backdrop(pen, painted_backdrop)
     draw_layers(pen, scene, ahead)
   })
+}
+
+fn draw_backdrop(pen: Pen, painted: HTMLCanvasElement) {
+  pen.context.draw_image(painted, 0, 0, backdrop.width, backdrop.height)
 }
 
 fn draw_layers(pen: Pen, scene: Scene, ahead: Outlook?) {
