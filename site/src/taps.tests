@@ -1,0 +1,60 @@
+import test_tabs { BrowserTab, css, wait }
+import ./helpers { PlainWobble, open_on_touch_screen }
+import ./wobble { Wobble }
+
+with test_tabs, Wobble = PlainWobble {}
+
+// What's holding him still, while finger 2 taps or swipes.
+type Holder = finger | space
+
+fn open_tablet() -> BrowserTab {
+  tab = open_on_touch_screen()
+  tab.resize(1024, 768)
+  tab.set_frame_rate(10)
+  tab
+}
+
+fn hold_with(tab: BrowserTab, holder: Holder) {
+  match holder {
+    :finger => tab.finger_down(css("#hold"), 20, 20)
+    :space => tab.key_down("space")
+  }
+}
+
+fn let_go_of(tab: BrowserTab, holder: Holder) {
+  match holder {
+    :finger => tab.finger_up()
+    :space => tab.key_up("space")
+  }
+}
+
+fn tooth(number: Int) -> Text { css(".teeth li:nth-child({number}) button") }
+
+fn swipe_from(tab: BrowserTab, target: Str) {
+  tab.finger_down(target, 15, 15, finger: 2)
+  tab.finger_move(target, 15, 225, finger: 2)
+  tab.finger_up(finger: 2)
+}
+
+test "a second finger's swipe from the eye leaves the visit unaided" {
+  set_time_limit(5m)
+  tab = open_tablet()
+  tab.press("g")
+  hold_with(tab, :finger)
+  wait(1s)
+  swipe_from(tab, "Turn the guide on")
+  expect tab.is_visible("Turn the guide on") and tab.is_visible("Let go to flinch")
+  wait(30s)
+  expect tab.has_text(css(".farewell"), "unaided")
+}
+
+test "a swipe from a tooth during an outburst leaves the request alone" {
+  set_time_limit(120s)
+  tab = open_tablet()
+  tab.tap("The toffee cart")
+  tab.tap(tooth(8))
+  hold_with(tab, each(Holder.finger, Holder.space))
+  wait(3900ms)
+  swipe_from(tab, tooth(2))
+  expect tab.texts(css(".teeth [aria-pressed=true] b, #total")) == ["8", "£235"]
+}
