@@ -5,7 +5,7 @@ import ./wobble { Wobble }
 with test_tabs, Wobble = PlainWobble {}
 
 // What's holding him still, while finger 2 taps or swipes.
-type Holder = finger | space
+type Holder = finger | space | mouse
 
 fn open_tablet() -> BrowserTab {
   tab = open_on_touch_screen()
@@ -18,6 +18,10 @@ fn hold_with(tab: BrowserTab, holder: Holder) {
   match holder {
     :finger => tab.finger_down(css("#hold"), 20, 20)
     :space => tab.key_down("space")
+    :mouse => {
+      tab.hover(css("#hold"))
+      tab.pointer_down()
+    }
   }
 }
 
@@ -25,6 +29,7 @@ fn let_go_of(tab: BrowserTab, holder: Holder) {
   match holder {
     :finger => tab.finger_up()
     :space => tab.key_up("space")
+    :mouse => tab.pointer_up()
   }
 }
 
@@ -89,4 +94,124 @@ test "a second finger can turn the sound off and open the help, which stays open
   let_go_of(tab, :finger)
   wait(1s)
   expect tab.is_visible("How to be a good patient") and tab.texts(css("#total")) == ["£0"]
+}
+
+table Gesture | is_tap: Bool {
+  tap         | true
+  shaky_tap   | true
+  early_tap   | true  // It lands before the hold begins.
+  late_tap    | true  // It lifts after the hold ends.
+  swipe       | false
+  swipe_back  | false  // It ends where it began.
+  slip        | false  // It goes only just over the edge.
+}
+
+// Each of these controls shows whether it was pressed, and a switch also shows if it was twice.
+fn settings(tab: BrowserTab) -> (List<Text>, List<Bool>) {
+  (
+    tab.texts(css("dialog[open] h2, .teeth [aria-pressed=true]")),
+    ["Turn the guide on", "Turn the sound on"].map(label => tab.is_visible(label)),
+  )
+}
+
+fn make_gesture(tab: BrowserTab, gesture: Gesture, target: Str, holder: Holder) {
+  if gesture != :early_tap { hold_with(tab, holder) }
+  tab.finger_down(target, 15, 5, finger: 2)
+  if gesture == :early_tap { hold_with(tab, holder) }
+  path: List<F64> = match gesture {
+    :shaky_tap => [11.0]
+    :swipe => [215.0]
+    :swipe_back => [215.0, 5.0]
+    :slip => [-4.0]
+    else => []
+  }
+
+  for y in path { tab.finger_move(target, 15, y, finger: 2) }
+  if gesture == :late_tap { let_go_of(tab, holder) }
+  tab.finger_up(finger: 2)
+  if gesture != :late_tap { let_go_of(tab, holder) }
+}
+
+// No time passes, so he's in a flinch throughout, when every one of these controls works.
+fn expect_only_taps_count(holder: Holder, targets: [Text]) {
+  tab = open_tablet()
+  tab.press("space")
+  for target in targets {
+    for gesture in Gesture.all {
+      before = settings(tab)
+      make_gesture(tab, gesture, target, holder)
+      expect (target, gesture, settings(tab) != before) == (target, gesture, gesture.is_tap)
+      tab.press("escape")
+    }
+  }
+
+  expect tab.texts(css("#total")) == ["£4"]
+}
+
+fn tool(number: Int) -> Text { css(".toolbar > button:nth-child({number})") }
+
+test "while a finger holds, a tap on any control counts once, and a swipe doesn't count" {
+  set_time_limit(10m)
+  expect_only_taps_count(:finger, [tooth(2), tool(1), tool(2), tool(3), tool(4), "The toffee cart"])
+}
+
+test "the same goes while Space or the mouse holds" {
+  set_time_limit(10m)
+  expect_only_taps_count(each(Holder.space, Holder.mouse), [tooth(2), tool(2), tool(4)])
+}
+
+test "a finger that scrolls the page does nothing to the tooth that goes along under it" {
+  set_time_limit(120s)
+  tab = open_tablet()
+  tab.resize(360, 800)
+  tab.press("space")
+  hold_with(tab, :space)
+  top = tab.bounding_box(tooth(2)).y
+  tab.finger_down(tooth(2), 15, 15)
+  tab.finger_move(tooth(2), 15, -85)
+  tab.finger_up()
+  expect tab.bounding_box(tooth(2)).y < top and tab.count(css(".teeth [aria-pressed=true]")) == 0
+}
+
+test "a tap is judged as the finger lifts, so it works in an outburst but not behind a dialog" {
+  set_time_limit(120s)
+  has_dialog = each(false, true)
+  tab = open_tablet()
+  tab.tap("The toffee cart")
+  hold_with(tab, :finger)
+  tab.finger_down(tooth(2), 15, 15, finger: 2)
+  wait(3900ms)
+  if has_dialog { tab.press("r") }
+  tab.finger_up(finger: 2)
+  expect tab.count(css(".teeth [aria-pressed=true]")) == if has_dialog { 0 } else { 1 }
+}
+
+test "a second finger can close a dialog while the first is down, and its double tap counts once" {
+  set_time_limit(120s)
+  (opener, closer) = each(("Start again", "Stay"), ("How to play", "I'll be good"))
+  tab = open_tablet()
+  hold_with(tab, :finger)
+  wait(1s)
+  tap_with_second_finger(tab, opener)
+  wait(600ms)
+  spot = tab.bounding_box(closer)
+  tap_with_second_finger(tab, closer)
+  wait(100ms)
+  tab.finger_down(css("html"), spot.x + 15.0, spot.y + 15.0, finger: 2)
+  for finger in [2, 1] { tab.finger_up(finger: finger) }
+  expect tab.count(css("dialog[open]")) == 0
+  expect tab.texts(css("#hold, #total")) == ["Paused. Hold to go on", "£0"]
+}
+
+test "a second finger's tap outside the help closes it, and one inside doesn't" {
+  set_time_limit(120s)
+  tab = open_tablet()
+  hold_with(tab, :finger)
+  tap_with_second_finger(tab, "How to play")
+  wait(600ms)
+  for (x, stays_open) in [(10.0, true), (-100.0, false)] {
+    tab.finger_down(css("dialog[open]"), x, 200, finger: 2)
+    tab.finger_up(finger: 2)
+    expect (tab.count(css("dialog[open]")) == 1) == stays_open
+  }
 }
