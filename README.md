@@ -22,6 +22,8 @@ It's written in Stet, whose pages are experimental. It has only been tried in Ch
 ## Clicks and taps
 
 - **A double click counts once.** For half a second after a click or a tap closes a dialog, or presses "Next appointment" or "Try again", a press of the mouse or a finger within 40 pixels of that spot does nothing, however long it's kept down. Presses elsewhere, and keys, work at once.
+- **A tap counts once,** whatever other finger or key is down, and whichever lifts first. It does just what a click would as the finger lifts, on a tooth, a toolbar button, a tab or a dialog. If a dialog has opened over its control meanwhile, it does nothing.
+- **A swipe doesn't count.** That's a finger that slides off its control, even if it comes back, or scrolls the page, or wanders more than 15 pixels, which is Chromium's own limit for a tap. Sliding off the button or the picture doesn't end a hold.
 
 ## Asking for a tooth
 
@@ -83,6 +85,7 @@ These are **only tested**:
 - What the page shows: the bill, the chart with its numbers and its mark, the gauge, some of her remarks, and sample pixels of the picture, among them the wedge, the tail, each object and the shake.
 - The keys, the focus, the pointer and touch, which tooth each points at, that none does behind a dialog, what pauses the game, slow frames, and that each appointment's best bills are stored and shown, including one from before the guide.
 - That a double click on an answer, or on a button that starts the next visit, does no more than one click, and so adds nothing to the bill.
+- That a tap counts once and a swipe doesn't, while another finger, Space or the mouse holds.
 - That the picture is whole again in the next frame after the browser resets its graphics, with the visit unharmed, and that no frame keeps anything from an earlier one. test/picture.mjs does this on the built page.
 - That some of the sounds are sent to the speaker when they should be, and that turning the sound off hushes it and sends no more.
 
@@ -107,7 +110,7 @@ What the browser's audio makes of those tones and that hush is **checked by hand
 - site/src/rules/outlook.stet works out a whole hold as it begins. The ribbon (preview.stet), the trail and the beats all come from that.
 - site/src/scene.stet notes when things happened, and site/src/art/ draws the picture from that and the guide's outlook alone.
 - site/src/chair.stet turns presses, releases and interruptions into steps of the visit, passes on the pointing, and keeps the guide in step.
-- site/src/double_clicks.stet hears each press before any control does. Whatever closes a dialog has to call its `guard_spot`.
+- site/src/double_clicks.stet hears each press before any control does. Whatever closes a dialog has to call its `guard_spot`. taps.stet turns a second finger's tap into a click, so a button only needs `on.click`.
 - site/src/game.stet has the state and the clock. The files beside it have the views, the words and the sound.
 
 The page uses Stet's look, data_table, tabs, dialog, tooltips, shortcuts and icons. It leaves out toasts, since Dr. Plover's caption already gives the news without covering anything. Space doesn't go through shortcuts, which hears a key go down but not come up.

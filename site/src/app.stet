@@ -11,6 +11,7 @@ import ./invoice { Invoice }
 import ./reception { AppointmentTabs, Farewell, NextSteps }
 import ./speaker { BrowserSpeaker, Speaker }
 import ./stage { Stage }
+import ./taps
 import ./toolbar { Toolbar }
 import ./wobble { RandomWobble, Wobble }
 
@@ -20,7 +21,9 @@ view Page() {
   <main
     on.mount={
       controls.ignore_repeats()
+      // Taps come second, since they ask which presses are left out.
       double_clicks.listen()
+      taps.listen()
     }
     on.keydown={
       if event.key == " " { controls.press_key(event) } else { toolbar.press_shortcut(event) }
@@ -51,7 +54,6 @@ view Paperwork() {
         in_reach={game.scene.visit.room.in_reach}
         procedure={game.procedure}
         asked={game.scene.visit.asked}
-        is_held={game.is_held}
         on.point={game.point_at(value)}
       />
     }

@@ -10,7 +10,6 @@ pub view Chart(
   in_reach: [Tool],
   procedure: Procedure?,
   asked: Int?,
-  is_held: Bool,
   on.point: Int,
 ) {
   <section class="paper" aria-label="Dr. Plover's chart">
@@ -23,13 +22,6 @@ pub view Chart(
           is_current={procedure?.tooth == position}
           is_asked={asked == position}
           on.click={on.point(position)}
-          // A tap makes no click while another finger is down, as one may be during a flinch.
-          on.touchend={
-            if is_held {
-              event.prevent_default()
-              on.point(position)
-            }
-          }
         />
       }
     </ol>

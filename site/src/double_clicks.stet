@@ -22,6 +22,8 @@ pub fn guard_spot() {
   if @latest is some(click) { @guarded.push(click) }
 }
 
+pub fn ignores(pointer_id: Int) -> Bool { @ignored.has(pointer_id) }
+
 pub fn listen() {
   window.on_pointerdown(event => hear_press(event), capture: true)
   window.on_pointerup(event => hear_end(event), capture: true)

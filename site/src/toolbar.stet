@@ -53,17 +53,7 @@ pub view Toolbar() {
 
   <div class="toolbar">
     <IconButton label="Start again" does={:restart}><Icon name={icons.rotate_ccw}/></IconButton>
-    <IconButton
-      label={@guide_label}
-      does={:guide}
-      // A tap makes no click while another finger is down, so during a hold this takes its place.
-      on.touchend={
-        if game.is_held {
-          event.prevent_default()
-          perform(:guide)
-        }
-      }
-    >
+    <IconButton label={@guide_label} does={:guide}>
       <Icon name={if game.is_guided { icons.eye } else { icons.eye_off }}/>
     </IconButton>
     <IconButton label={@sound_label} does={:mute}>
@@ -77,8 +67,8 @@ pub view Toolbar() {
   </div>
 }
 
-view IconButton(label: Str, does: Action, children: view(), ...button) {
-  <button class="ghost icon" aria-label={label} data-tip={label} on.click={perform(does)} ...>
+view IconButton(label: Str, does: Action, children: view()) {
+  <button class="ghost icon" aria-label={label} data-tip={label} on.click={perform(does)}>
     children()
   </button>
 }
