@@ -28,3 +28,27 @@ test "the picture, the ribbon, the gauge and the button are all in view in a nar
   ]
   expect sizes.filter(((width, height)) => not fits(tab, width, height)) == []
 }
+
+test "they're all in view in any window that's at least 360 by 600" {
+  set_time_limit(10m)
+  is_crowded = each(false, true)
+
+  // A touch screen has larger buttons, and an unaided best has the widest badge.
+  tab = if is_crowded { open_on_touch_screen() } else { open_on_the_tick() }
+  if is_crowded {
+    tab.store(:local, "records", best_bills)
+    tab.press("g")
+    tab.key_down("space")  // This brings on her longest remark.
+  }
+
+  // The extra widths are on either side of where the layout changes.
+  widths = List.filled_by(21, i => 360 + 32 * i) + [575, 576, 831, 832, 1280, 1920, 3840]
+  var misfits = List<(Int, Int)>()
+  for width in widths {
+    for height in [600, 660, 760] {
+      if not fits(tab, width, height) { misfits.push((width, height)) }
+    }
+  }
+
+  expect misfits == []
+}
