@@ -9,6 +9,8 @@ A one-button game on a canvas. A manticore is at the dentist's, and is trying ve
 
 There are three appointments, and the browser keeps your best bill for each. R starts again, G turns the guide off, M turns the sound off, and ? shows the help.
 
+The picture, the ribbon, the gauge and the button are wholly in view together, with no scrolling, in any window that's at least 360 wide and 600 tall, and at 800x390. The picture shrinks to make room, and keeps its proportions.
+
 It's written in Stet, whose pages are experimental. It has only been tried in Chromium.
 
     stet run --watch                # serves it, and needs Node 22.15 or later
@@ -80,7 +82,8 @@ These are **only tested**:
 - The wedge is drawn over just the points that the lash hits, to within a pixel and a half. Each thing counts as a circle, and is hit just if the wedge touches that.
 - Those tables, each appointment's room and verdicts, and that a careful player can make each par without breaking anything. Never letting go doesn't make par, and nor do tiny flinches.
 - The rest of the guide: which harm or help is named, the marks for a pinch, the last tooth and the outburst, the trail, the countdown's words and figures, and that the beats come, and stop when they should.
-- That the ribbon draws each stretch and mark in its place, and is in view with the picture and the button at 1280x720, 360x640 and 800x390.
+- That the ribbon draws each stretch and mark in its place.
+- That the picture, the ribbon, the gauge and the button are in view together, in about 90 sizes of window, with text at its usual size.
 - That the picture's labels are larger on a phone, keep clear of each other, and mark her when she only throws her tool.
 - What the page shows: the bill, the chart with its numbers and its mark, the gauge, some of her remarks, and sample pixels of the picture, among them the wedge, the tail, each object and the shake.
 - The keys, the focus, the pointer and touch, which tooth each points at, that none does behind a dialog, what pauses the game, slow frames, and that each appointment's best bills are stored and shown, including one from before the guide.

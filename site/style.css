@@ -13,9 +13,12 @@ html, body {
   color: var(--ink);
 }
 
-/* The page is as wide as it can be while the picture, the ribbon and the button all fit in the window. */
+/* The picture gets the height that the header, her remark and the controls leave in the window. */
 main {
-  max-width: max(56rem, (100dvh - 16.5rem) * 5 / 3 + 22.25rem);
+  --other-height: 16.5rem;
+  --picture-width: calc((100dvh - var(--other-height)) * 5 / 3);
+  --page-width: min(100vw, max(56rem, var(--picture-width) + 22.25rem));
+  max-width: var(--page-width);
   margin: auto;
   padding: 0.75rem 1rem 1rem;
 }
@@ -120,12 +123,36 @@ canvas {
   font: bold 1.05rem var(--font-heading);
 }
 
+/* Beside the chart, the header has one line, and the title gives way to keep it so. */
+@media (width >= 52rem) and (height >= 30rem) {
+  h1 {
+    overflow: hidden;
+    font-size: clamp(1.15rem, (var(--page-width) - 43rem) / 11, 1.9rem);
+    text-overflow: ellipsis;
+  }
+}
+
+/* Above the chart, the header has two lines, and the picture shrinks by itself. */
+@media (width < 52rem) and (height >= 30rem) {
+  main { --other-height: 19.5rem }
+  [role=tablist] { order: 1; width: 100% }
+  [role=tab] { flex: 1 }
+  .chair-side > .hold-area { width: min(100%, max(17rem, var(--picture-width) + 6px)); margin-inline: auto }
+}
+
 @media (width < 36rem) {
+  main { --other-height: 27.3rem }
   main > header { column-gap: 0 }
   h1 { font-size: clamp(1rem, 4.6vw, 1.9rem); line-height: 1.1; white-space: normal }
   [role=tablist] { order: 1; width: 100% }
   [role=tab] { flex: 1; padding-inline: 0.25rem; font-size: 0.85rem }
+  [role=tab] .badge { padding-inline: 0.25rem; font-size: 0.75rem }
   .remark { min-height: 4.5rem }
+}
+
+@media (width < 36rem) and (30rem <= height < 40rem) {
+  main { --other-height: 26.5rem }
+  .remark { min-height: 3.5rem; font-size: 0.85rem }
 }
 
 @media (width < 52rem) {
