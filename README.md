@@ -9,17 +9,13 @@ A one-button game on a canvas. A manticore is at the dentist's, and is trying ve
 
 There are three appointments, and the browser keeps your best bill for each. R starts again, G turns the guide off, M turns the sound off, and ? shows the help.
 
-The picture, the ribbon, the gauge and the button are wholly in view together, with no scrolling, in any window that's at least 360 wide and 600 tall, and at 800x390. The picture shrinks to make room, and keeps its proportions.
+The picture, the ribbon, the gauge and the button are wholly in view together, with no scrolling, in any window that's at least 360 wide and 600 tall, and at 800x390. The picture shrinks to make room, and keeps its proportions. The ribbon and the gauge's bar aren't drawn in high contrast.
 
 It's written in Stet, whose pages are experimental. It has only been tried in Chromium.
 
     stet run --watch                # serves it, and needs Node 22.15 or later
     stet prove --thorough
-    stet test --thorough --scripts  # the page's tests need Chromium
-
-## A question for the owner
-
-- **Should a request make her use her beak?** A request has her see a tooth through, but an older rule says that she only uses her beak when no remaining tooth has its tool in reach. They clash when the tooth that's asked for lacks its tool and another tooth has its own, as with tooth 7 at the start of the checkup. There the older rule is kept, and the request waits.
+    stet test --thorough --scripts  # the page's tests and test/picture.mjs need Chromium
 
 ## Clicks and taps
 
@@ -105,6 +101,7 @@ What the browser's audio makes of those tones and that hush is **checked by hand
 - The guide keeps its place on the page while it's off, so that the button doesn't move. Turning it on in another tab turns it on in this one too, which counts if a hold is paused here.
 - The ribbon goes on framing the last chance after the last tooth is done.
 - A request alone doesn't put a visit under way, so starting again doesn't ask first.
+- The notice about a failed save may cover the button on a phone, until it's dismissed.
 - A reload loses the visit, and starts again from the checkup. Only the best bills and the settings for the sound and the guide are saved.
 
 ## The code
