@@ -1,5 +1,5 @@
 import test_tabs { BrowserTab, becomes_true, css, wait }
-import ./helpers { PlainWobble, open_game, open_on_the_tick, open_on_touch_screen }
+import ./helpers { PlainWobble, open_game, small_window }
 import ./wobble { Wobble }
 
 with test_tabs, Wobble = PlainWobble {}
@@ -54,7 +54,7 @@ fn marked_and_doing(tab: BrowserTab) -> List<Text> {
 
 test "a tooth that's clicked is marked until it's sound, and Space still holds" {
   set_time_limit(120s)
-  tab = open_on_the_tick()
+  tab = open_game()
   expect marked_and_doing(tab) == ["Scaling with the scaler"]
   tab.click(cell(4))
   expect marked_and_doing(tab) == ["4 Stain", "Polishing with the brush"]
@@ -83,7 +83,7 @@ test "Enter presses a tooth that has the focus, and Space doesn't" {
 
 test "a tooth can be tapped, and a new visit starts with none marked" {
   set_time_limit(120s)
-  tab = open_on_touch_screen()
+  tab = open_game(has_touch: true)
   tab.tap("The toffee cart")
   tab.tap(cell(8))
   expect marked_and_doing(tab) == ["8 Decay", "Drilling with the drill"]
@@ -95,7 +95,7 @@ test "a tooth can be tapped, and a new visit starts with none marked" {
 
 test "each of the keys 1 to 8 points at its own tooth, once for each press" {
   set_time_limit(120s)
-  tab = open_on_the_tick()
+  tab = open_game()
   tab.click("The whole knight")
   for number in 1..=8 {
     tab.key_down("{number}")
@@ -113,7 +113,7 @@ test "each of the keys 1 to 8 points at its own tooth, once for each press" {
 
 test "the guide foresees a hold that starts with the tooth that's asked for" {
   set_time_limit(120s)
-  tab = open_on_the_tick()
+  tab = open_game()
   tab.click("The toffee cart")
   tab.press("2")
   tab.key_down("space")
@@ -127,8 +127,7 @@ test "the guide foresees a hold that starts with the tooth that's asked for" {
 
 test "a request can be replaced during a flinch, and she comes back to what she left" {
   set_time_limit(120s)
-  tab = open_on_the_tick()
-  tab.set_frame_rate(20)
+  tab = open_game(frame_rate: 20)
   tab.press("4")
   tab.key_down("space")
   wait(1350ms)
@@ -151,8 +150,7 @@ test "a request can be replaced during a flinch, and she comes back to what she 
 
 test "a request that's taken back leaves the visit as it would have been, and unaided" {
   set_time_limit(5m)
-  tab = open_on_the_tick()
-  tab.resize(600, 900)
+  tab = open_game(size: small_window)
   for key in ["g", "4", "1"] { tab.press(key) }
   expect marked_and_doing(tab) == ["4 Stain", "Polishing with the brush"]
   tab.press("4")
@@ -164,7 +162,7 @@ test "a request that's taken back leaves the visit as it would have been, and un
 
 test "pointing does nothing during a hold, paused or not" {
   set_time_limit(120s)
-  tab = open_on_the_tick()
+  tab = open_game()
   tab.key_down("space")
   wait(1s)
   tab.press("4")
@@ -181,7 +179,7 @@ test "pointing does nothing during a hold, paused or not" {
 test "pointing does nothing behind a dialog, and works in a paused flinch without ending the pause" {
   set_time_limit(120s)
   (opener, closer) = each(("?", "I'll be good"), ("r", "Stay"))
-  tab = open_on_the_tick()
+  tab = open_game()
   for key in ["4", "space", opener, "2"] { tab.press(key) }
   tab.click(css("dialog[open] h2"))  // This takes the focus off its button.
   tab.press("7")
@@ -195,7 +193,7 @@ test "pointing does nothing behind a dialog, and works in a paused flinch withou
 
 test "a request waits for its tool, and the chart says so until she has it" {
   set_time_limit(120s)
-  tab = open_on_the_tick()
+  tab = open_game()
   tab.press("7")
   expect marked_and_doing(tab)
     == ["7 Decay", "Scaling with the scaler", "Tooth 7 is waiting for the drill"]
@@ -209,8 +207,7 @@ test "a request waits for its tool, and the chart says so until she has it" {
 
 test "a second finger can point during an outburst, while the first is still down" {
   set_time_limit(120s)
-  tab = open_on_touch_screen()
-  tab.resize(1280, 720)
+  tab = open_game(size: (1280, 720), has_touch: true)
   tab.tap("The toffee cart")
   tab.finger_down(css("#hold"), 20, 20)
   for (pause, marked) in [(1s, ""), (2900ms, "2 Stain")] {

@@ -1,4 +1,5 @@
-import test_tabs { BrowserTab, becomes_true, css, open_blank_tab, open_tab, wait }
+import test_tabs { BrowserTab, becomes_true, css, wait }
+import ./helpers { open_game }
 
 with test_tabs
 
@@ -8,7 +9,7 @@ fn discomfort(tab: BrowserTab) -> Int {
 
 test "discomfort builds while Space is held, and goes when it's let go" {
   set_time_limit(120s)
-  tab = open_tab("/")
+  tab = open_game(frame_rate: 60)
   wait(1s)
   expect discomfort(tab) == 0
   tab.key_down("space")
@@ -25,7 +26,7 @@ test "discomfort builds while Space is held, and goes when it's let go" {
 
 test "the button and the picture can be held, even if the pointer slides off" {
   set_time_limit(120s)
-  tab = open_tab("/")
+  tab = open_game(frame_rate: 60)
   tab.hover(css(each("#hold", "canvas")))
   tab.pointer_down()
   tab.hover(css("h1"))
@@ -38,7 +39,7 @@ test "the button and the picture can be held, even if the pointer slides off" {
 
 test "with two keys down, he holds still until both are up" {
   set_time_limit(120s)
-  tab = open_tab("/")
+  tab = open_game(frame_rate: 60)
   tab.focus("Hold still")
   tab.key_down("enter")
   tab.key_down("space")
@@ -53,7 +54,7 @@ test "with two keys down, he holds still until both are up" {
 
 test "leaving the tab pauses a hold, and the next press takes it up again" {
   set_time_limit(120s)
-  tab = open_tab("/")
+  tab = open_game(frame_rate: 60)
   tab.key_down("space")
   wait(1s)
   tab.hide()
@@ -69,7 +70,7 @@ test "leaving the tab pauses a hold, and the next press takes it up again" {
 
 test "a hold pauses when the window loses the focus but stays in view" {
   set_time_limit(120s)
-  tab = open_tab("/")
+  tab = open_game(frame_rate: 60)
   tab.focus("The checkup")
   tab.key_down("space")
   wait(500ms)
@@ -81,9 +82,7 @@ test "a hold pauses when the window loses the focus but stays in view" {
 
 test "a touch that's canceled pauses too" {
   set_time_limit(120s)
-  tab = open_blank_tab()
-  tab.add_touch_screen()
-  tab.visit("/")
+  tab = open_game(has_touch: true, frame_rate: 60)
   tab.finger_down(css("#hold"), 20, 20)
   wait(500ms)
   tab.cancel_touch()
@@ -93,7 +92,7 @@ test "a touch that's canceled pauses too" {
 
 test "a key that's still repeating doesn't end a pause, and nor does a right click" {
   set_time_limit(120s)
-  tab = open_tab("/")
+  tab = open_game(frame_rate: 60)
   tab.key_down("space")
   wait(500ms)
   tab.hide()
@@ -107,8 +106,7 @@ test "a key that's still repeating doesn't end a pause, and nor does a right cli
 
 test "slow frames slow the game, and don't skip ahead to an outburst" {
   set_time_limit(120s)
-  tab = open_tab("/")
-  tab.set_frame_rate(1)
+  tab = open_game(frame_rate: 1)
   wait(2s)
   tab.key_down("space")
   wait(10s)
@@ -119,8 +117,7 @@ test "slow frames slow the game, and don't skip ahead to an outburst" {
 
 test "letting go is a flinch, even if the next press comes before the next frame" {
   set_time_limit(120s)
-  tab = open_tab("/")
-  tab.set_frame_rate(12)
+  tab = open_game(frame_rate: 12)
   tab.key_down("space")
   wait(1s)
   tab.key_up("space")
@@ -131,7 +128,7 @@ test "letting go is a flinch, even if the next press comes before the next frame
 
 test "a click that's over within one frame is a flinch too, and she says to keep pressing" {
   set_time_limit(120s)
-  tab = open_tab("/")
+  tab = open_game(frame_rate: 60)
   tab.click("Hold still")
   wait(300ms)
   expect tab.texts(css("#total")) == ["£4"] and tab.has_text(css(".remark"), "keep pressing")
@@ -139,7 +136,7 @@ test "a click that's over within one frame is a flinch too, and she says to keep
 
 test "the words over the gauge stay within it, however wide the window is" {
   set_time_limit(120s)
-  tab = open_tab("/")
+  tab = open_game(frame_rate: 60)
   for width in 320..=1280 by 16 {
     tab.resize(width, 800)
     expect (width, tab.overflows_horizontally(css(".discomfort"))) == (width, false)

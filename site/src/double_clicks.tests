@@ -1,5 +1,5 @@
 import test_tabs { BrowserTab, css, wait }
-import ./helpers { PlainWobble, open_on_the_tick, open_on_touch_screen }
+import ./helpers { PlainWobble, open_game }
 import ./wobble { Wobble }
 
 with test_tabs, Wobble = PlainWobble {}
@@ -8,12 +8,6 @@ type Device = mouse | finger
 
 // In pixels, from the window's top left corner.
 data Spot { x: F64, y: F64 }
-
-fn open_for(device: Device, width: Int, height: Int) -> BrowserTab {
-  tab = if device == :finger { open_on_touch_screen() } else { open_on_the_tick() }
-  tab.resize(width, height)
-  tab
-}
 
 fn middle(tab: BrowserTab, target: Str) -> Spot {
   box = tab.bounding_box(target)
@@ -68,7 +62,7 @@ fn standing(tab: BrowserTab) -> List<Text> { tab.texts(css("#hold, .discomfort b
 test "a double click on Stay leaves the hold paused" {
   set_time_limit(120s)
   (device, width, height) = each((Device.mouse, 1280, 720), (Device.finger, 360, 640))
-  tab = open_for(device, width, height)
+  tab = open_game(size: (width, height), has_touch: device == :finger)
   ask_to_leave_at_four_seconds(tab)
   double_click(tab, device, "Stay")
   wait(2s)
@@ -77,7 +71,7 @@ test "a double click on Stay leaves the hold paused" {
 
 test "Space takes up the hold straight after a double click" {
   set_time_limit(120s)
-  tab = open_for(:mouse, 1280, 720)
+  tab = open_game(size: (1280, 720))
   ask_to_leave_at_four_seconds(tab)
   double_click(tab, :mouse, "Stay")
   tab.key_down("space")
@@ -86,7 +80,7 @@ test "Space takes up the hold straight after a double click" {
 
 test "a double click on Leave begins the new visit at rest" {
   set_time_limit(120s)
-  tab = open_for(:mouse, 1280, 720)
+  tab = open_game(size: (1280, 720))
   ask_to_leave_at_four_seconds(tab)
   double_click(tab, :mouse, "Leave")
   wait(2s)
@@ -95,7 +89,7 @@ test "a double click on Leave begins the new visit at rest" {
 
 test "a press 0.6 s after the click on Leave starts a hold" {
   set_time_limit(120s)
-  tab = open_for(:mouse, 1280, 720)
+  tab = open_game(size: (1280, 720))
   ask_to_leave_at_four_seconds(tab)
   spot = middle(tab, "Leave")
   click_at(tab, :mouse, spot)
@@ -106,7 +100,7 @@ test "a press 0.6 s after the click on Leave starts a hold" {
 
 test "a double click on Next appointment begins the toffee cart at rest" {
   set_time_limit(5m)
-  tab = open_for(:mouse, 800, 390)
+  tab = open_game(size: (800, 390))
   finish_the_checkup(tab)
   double_click(tab, :mouse, "Next appointment")
   wait(2s)
@@ -135,7 +129,7 @@ test "more clicks on any button of a dialog do no more than the first" {
   set_time_limit(5m)
   device = each(Device.mouse, Device.finger)
   (width, height) = each((1280, 720), (360, 640), (800, 390))
-  tab = open_for(device, width, height)
+  tab = open_game(size: (width, height), has_touch: device == :finger)
   tab.press("space")
   for (key, answer) in [("?", "I'll be good"), ("r", "Stay"), ("r", "Leave")] {
     tab.press(key)
@@ -148,7 +142,7 @@ test "more clicks on any button of a dialog do no more than the first" {
 test "more clicks outside the help do nothing to whichever control was behind it" {
   set_time_limit(5m)
   device = each(Device.mouse, Device.finger)
-  tab = open_for(device, 1920, 900)
+  tab = open_game(size: (1920, 900), has_touch: device == :finger)
   tab.press("?")
   wait(300ms)
   help = tab.bounding_box(css("dialog[open]"))
@@ -175,7 +169,7 @@ test "more clicks on anything that starts the next visit do no more than the fir
     (Device.finger, 360, 640, "Try again"),
     (Device.finger, 800, 390, "Next appointment"),
   )
-  tab = open_for(device, width, height)
+  tab = open_game(size: (width, height), has_touch: device == :finger)
   finish_the_checkup(tab)
   expect_only_one_click(tab, device, middle(tab, starter))
   expect standing(tab) == ["Hold still", "0%", "£0"]
@@ -184,7 +178,7 @@ test "more clicks on anything that starts the next visit do no more than the fir
 test "a press after an answer is left out just if it's within half a second and 40 pixels" {
   set_time_limit(5m)
   device = each(Device.mouse, Device.finger)
-  tab = open_for(device, 1280, 720)
+  tab = open_game(size: (1280, 720), has_touch: device == :finger)
   tab.key_down("space")
   wait(200ms)
   for (pause, across, down, works) in [
@@ -217,7 +211,7 @@ test "a press after an answer is left out just if it's within half a second and 
 test "a press works at once if a key closed the dialog, whatever was clicked just before" {
   set_time_limit(120s)
   (opener, closer) = each(("?", "escape"), ("r", "escape"), ("r", "enter"))
-  tab = open_for(:mouse, 1280, 720)
+  tab = open_game(size: (1280, 720))
   spot = middle(tab, css("canvas"))
   click_at(tab, :mouse, spot)
   tab.press(opener)
@@ -229,7 +223,7 @@ test "a press works at once if a key closed the dialog, whatever was clicked jus
 test "a press that's left out neither keeps up a hold nor pauses it" {
   set_time_limit(120s)
   is_canceled = each(false, true)
-  tab = open_for(:finger, 1280, 720)
+  tab = open_game(size: (1280, 720), has_touch: true)
   ask_to_leave_at_four_seconds(tab)
   spot = middle(tab, "Stay")
   click_at(tab, :finger, spot)

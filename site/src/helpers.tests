@@ -1,10 +1,22 @@
-import test_tabs { BrowserTab, css, open_blank_tab, open_tab, wait }
+// What the page's tests share.
+import test_tabs { BrowserTab, css, open_blank_tab, wait }
 import ./wobble { Wobble }
 
-// Fewer frames make a long test quicker, and the game still runs at its full speed.
-pub fn open_game() -> BrowserTab {
-  tab = open_tab("/")
-  tab.set_frame_rate(12)
+// A small picture makes a long test quicker.
+pub const small_window = (600, 900)
+
+// At ten frames a second, each is just ten ticks, so after any tenths of a second the game is at a
+// known tick. It still runs at its full speed.
+pub fn open_game(
+  size: (Int, Int)? = none,
+  has_touch: Bool = false,
+  frame_rate: Int = 10,
+) -> BrowserTab {
+  tab = open_blank_tab()
+  if has_touch { tab.add_touch_screen() }
+  tab.visit("/")
+  tab.set_frame_rate(frame_rate)
+  if size is some((width, height)) { tab.resize(width, height) }
   tab
 }
 
@@ -29,19 +41,4 @@ pub data PlainWobble { always: Int = 0 }
 
 pub PlainWobble is Wobble {
   fn seed(self) -> Int { @always }
-}
-
-// Each frame is just ten ticks, so after any tenths of a second the game is at a known tick.
-pub fn open_on_the_tick() -> BrowserTab {
-  tab = open_tab("/")
-  tab.set_frame_rate(10)
-  tab
-}
-
-pub fn open_on_touch_screen() -> BrowserTab {
-  tab = open_blank_tab()
-  tab.add_touch_screen()
-  tab.visit("/")
-  tab.set_frame_rate(10)
-  tab
 }

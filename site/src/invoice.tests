@@ -1,5 +1,5 @@
 import test_tabs { css, wait }
-import ./helpers { burst_at_the_jars, open_game }
+import ./helpers { burst_at_the_jars, open_game, small_window }
 
 with test_tabs
 
@@ -35,8 +35,7 @@ test "each broken jar gets a line, and the lines add up" {
 
 test "a long run of taps is charged to the last cup" {
   set_time_limit(5m)
-  tab = open_game()
-  tab.resize(600, 900)
+  tab = open_game(size: small_window)
   for _ in 0..33 {
     tab.key_down("space")
     wait(100ms)

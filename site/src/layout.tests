@@ -1,5 +1,5 @@
 import test_tabs { BrowserTab, css }
-import ./helpers { open_on_the_tick, open_on_touch_screen }
+import ./helpers { open_game }
 
 with test_tabs
 
@@ -21,7 +21,7 @@ fn fits(tab: BrowserTab, width: Int, height: Int) -> Bool {
 
 test "the picture, the ribbon, the gauge and the button are all in view in a narrow window" {
   set_time_limit(5m)
-  tab = open_on_the_tick()
+  tab = open_game()
   if each(false, true) { tab.store(:local, "records", best_bills) }
   if each(false, true) { tab.key_down("space") }
   sizes = [
@@ -35,7 +35,7 @@ test "they're all in view in any window that's at least 360 by 600" {
   (is_crowded, is_guided) = each((false, true), (true, true), (true, false))
 
   // A touch screen has larger buttons, and an unaided best has the widest badge.
-  tab = if is_crowded { open_on_touch_screen() } else { open_on_the_tick() }
+  tab = open_game(has_touch: is_crowded)
   if is_crowded {
     tab.store(:local, "records", best_bills)
     if not is_guided { tab.press("g") }

@@ -1,5 +1,5 @@
 import test_tabs { BrowserTab, becomes_true, css, wait }
-import ./helpers { PlainWobble, color_in_room, open_on_the_tick }
+import ./helpers { PlainWobble, color_in_room, open_game, small_window }
 import ./wobble { Wobble }
 
 with test_tabs, Wobble = PlainWobble {}
@@ -25,7 +25,7 @@ fn count_words(tab: BrowserTab) -> Text { tab.texts(css("#countdown")).join("") 
 
 test "at the press, the ribbon has the next three seconds" {
   set_time_limit(120s)
-  tab = open_on_the_tick()
+  tab = open_game()
   tab.key_down("space")
   expect places(tab, ".stretch.clear") == [(0, 177), (233, 268)]
   expect places(tab, ".stretch.harmful") == [(177, 233), (268, 300)]
@@ -36,7 +36,7 @@ test "at the press, the ribbon has the next three seconds" {
 
 test "the ribbon slides to the last chance and the outburst, and a pause freezes it" {
   set_time_limit(120s)
-  tab = open_on_the_tick()
+  tab = open_game()
   tab.key_down("space")
   wait(4s)
   for is_paused in [false, true] {
@@ -63,7 +63,7 @@ test "the ribbon slides to the last chance and the outburst, and a pause freezes
 
 test "after the last chance, the outburst costs what it was marked" {
   set_time_limit(120s)
-  tab = open_on_the_tick()
+  tab = open_game()
   tab.click("The toffee cart")
   tab.key_down("space")
   expect count_words(tab) == "Last chance: 1.7 s left"
@@ -77,7 +77,7 @@ test "after the last chance, the outburst costs what it was marked" {
 
 test "between holds the ribbon is empty, and nothing moves" {
   set_time_limit(120s)
-  tab = open_on_the_tick()
+  tab = open_game()
   before = tab.bounding_boxes(css(".ribbon, .track"))
   expect tab.count(css(".ribbon > *")) == 0 and count_words(tab) == ""
   tab.key_down("space")
@@ -91,8 +91,7 @@ test "between holds the ribbon is empty, and nothing moves" {
 test "a label is shown whole if there's room, and otherwise not at all" {
   set_time_limit(120s)
   (width, is_shown) = each((1280, true), (360, false))
-  tab = open_on_the_tick()
-  tab.resize(width, 720)
+  tab = open_game(size: (width, 720))
   tab.key_down("space")
   wait(5s)
   stretch = tab.bounding_box(css(".helpful"))
@@ -106,7 +105,7 @@ fn trail_colors(tab: BrowserTab) -> List<Text> {
 
 test "the trail has the ribbon's colors, goes on for a second, and is gone after the flinch" {
   set_time_limit(120s)
-  tab = open_on_the_tick()
+  tab = open_game()
   tab.key_down("space")
   wait(100ms)
   bare = trail_colors(tab)
@@ -126,7 +125,7 @@ test "the trail has the ribbon's colors, goes on for a second, and is gone after
 test "the whole guide goes off and comes back, and the hold goes on meanwhile" {
   set_time_limit(120s)
   way = each("key", "button", "another tab")
-  tab = open_on_the_tick()
+  tab = open_game()
   tab.key_down("space")
   wait(100ms)
   (bare, gauge) = (trail_colors(tab), tab.bounding_box(css(".track")))
@@ -147,8 +146,7 @@ test "the whole guide goes off and comes back, and the hold goes on meanwhile" {
 test "never letting go gives each hold its own guide, and the same bill with it on or off" {
   set_time_limit(5m)
   is_on = each(true, false)
-  tab = open_on_the_tick()
-  tab.resize(600, 900)
+  tab = open_game(size: small_window)
   if not is_on { tab.press("g") }
   tab.key_down("space")
 

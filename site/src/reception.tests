@@ -1,5 +1,5 @@
 import test_tabs { BrowserTab, becomes_true, css, role, wait }
-import ./helpers { open_game }
+import ./helpers { open_game, small_window }
 
 with test_tabs
 
@@ -15,8 +15,7 @@ fn check_bill(tab: BrowserTab) -> Int {
 
 test "a whole visit ends with a smile, a bill that adds up, and a record that's kept" {
   set_time_limit(5m)
-  tab = open_game()
-  tab.resize(600, 900)
+  tab = open_game(size: small_window)
   tab.hover(css("#hold"))
   tab.pointer_down()
   expect becomes_true(40s, () => tab.is_visible("Your bill for the room"))
@@ -38,7 +37,7 @@ test "a whole visit ends with a smile, a bill that adds up, and a record that's 
 
 // Never lets go, and returns the total of the bill that comes of it.
 fn hold_to_the_end(tab: BrowserTab) -> Text {
-  tab.resize(600, 900)
+  tab.resize(small_window.0, small_window.1)
   tab.key_down("space")
   expect becomes_true(3m, () => tab.is_visible("Your bill for the room"))
   tab.key_up("space")
@@ -112,8 +111,7 @@ test "Space holds still even while an appointment's tab has the focus" {
 
 test "a visit that's given up during its last flinch doesn't count, as the question says" {
   set_time_limit(5m)
-  tab = open_game()
-  tab.resize(600, 900)
+  tab = open_game(size: small_window)
   tab.key_down("space")
   expect becomes_true(40s, () => tab.is_visible("Every tooth mended"))
   tab.key_up("space")
@@ -151,8 +149,7 @@ test "one press of Space too many does nothing, whichever control had the focus"
 
 test "Space presses the next buttons, though the one that was held has gone" {
   set_time_limit(5m)
-  tab = open_game()
-  tab.resize(600, 900)
+  tab = open_game(size: small_window)
   tab.hover(css("#hold"))
   tab.pointer_down()
   expect becomes_true(40s, () => tab.is_visible("Your bill for the room"))

@@ -1,6 +1,6 @@
 import browser
 import test_tabs { wait }
-import ./helpers { PlainWobble, burst_at_the_jars, open_game, open_on_the_tick }
+import ./helpers { PlainWobble, burst_at_the_jars, open_game }
 import ./wobble { Wobble }
 
 data QuietSpeaker {}
@@ -68,7 +68,7 @@ fn tenths_with_a_beat(tenths: Int) -> List<Int> {
 test "three beats count in the last chance" with Wobble = PlainWobble {} {
   set_time_limit(120s)
   (appointment, tenths) = each(("The checkup", [47, 52, 57]), ("The toffee cart", [0, 5, 10]))
-  tab = open_on_the_tick()
+  tab = open_game()
   tab.click(appointment)
   tab.key_down("space")
   expect tenths_with_a_beat(65) == tenths
@@ -76,7 +76,7 @@ test "three beats count in the last chance" with Wobble = PlainWobble {} {
 
 test "the beats wait for a pause to end" with Wobble = PlainWobble {} {
   set_time_limit(120s)
-  tab = open_on_the_tick()
+  tab = open_game()
   tab.key_down("space")
   wait(4s)
   tab.press("?")
@@ -90,7 +90,7 @@ test "the beats wait for a pause to end" with Wobble = PlainWobble {} {
 
 test "a beat at the very press is heard, and only once" with Wobble = PlainWobble { always: 22 } {
   set_time_limit(120s)
-  tab = open_on_the_tick()
+  tab = open_game()
   tab.click("The toffee cart")
   tab.key_down("space")
   expect beats_heard() == 1
@@ -105,7 +105,7 @@ test "a beat at the very press is heard, and only once" with Wobble = PlainWobbl
 test "there are no beats with the guide off, or the sound" with Wobble = PlainWobble {} {
   set_time_limit(120s)
   key = each("g", "m")
-  tab = open_on_the_tick()
+  tab = open_game()
   tab.click("The toffee cart")
   tab.press(key)
   tab.key_down("space")

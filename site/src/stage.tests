@@ -1,6 +1,6 @@
 import math { tau }
-import test_tabs { BrowserTab, becomes_true, css, open_tab, wait }
-import ./helpers { PlainWobble, burst_at_the_jars, color_in_room, open_game, open_on_the_tick }
+import test_tabs { BrowserTab, becomes_true, css, wait }
+import ./helpers { PlainWobble, burst_at_the_jars, color_in_room, open_game }
 import ./rules/objects { Object }
 import ./wobble { Wobble }
 
@@ -8,14 +8,14 @@ with test_tabs
 
 test "the surgery is painted" {
   set_time_limit(120s)
-  tab = open_tab("/")
+  tab = open_game(frame_rate: 60)
   wait(100ms)
   expect color_in_room(tab, 8, 100) == "#cfe5d3"
 }
 
 test "each tooth is drawn with its own ailment" {
   set_time_limit(120s)
-  tab = open_tab("/")
+  tab = open_game(frame_rate: 60)
   wait(100ms)
   (sound, tartar, stain, cavity) = ("#ffffff", "#7f8f3a", "#e2be4a", "#3b2a26")
   expect [160, 198, 238, 276].map(x => color_in_room(tab, x, 452)) == [sound, tartar, sound, stain]
@@ -174,7 +174,7 @@ test "on a phone, a price and the warning of a pinch are drawn about twice as la
     with Wobble = PlainWobble {} {
   set_time_limit(120s)
   (width, is_larger) = each((1280, false), (360, true))
-  tab = open_on_the_tick()
+  tab = open_game()
   tab.resize(width, 720, pixel_ratio: 3.0)
   tab.key_down("space")
   wait(1900ms)

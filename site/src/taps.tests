@@ -1,18 +1,13 @@
 import test_tabs { BrowserTab, css, wait }
-import ./helpers { PlainWobble, open_on_touch_screen }
+import ./helpers { PlainWobble, open_game }
 import ./wobble { Wobble }
 
 with test_tabs, Wobble = PlainWobble {}
 
+const tablet = (1024, 768)
+
 // What's holding him still, while finger 2 taps or swipes.
 type Holder = finger | space | mouse
-
-fn open_tablet() -> BrowserTab {
-  tab = open_on_touch_screen()
-  tab.resize(1024, 768)
-  tab.set_frame_rate(10)
-  tab
-}
 
 fn hold_with(tab: BrowserTab, holder: Holder) {
   match holder {
@@ -43,7 +38,7 @@ fn swipe_from(tab: BrowserTab, target: Str) {
 
 test "a second finger's swipe from the eye leaves the visit unaided" {
   set_time_limit(5m)
-  tab = open_tablet()
+  tab = open_game(size: tablet, has_touch: true)
   tab.press("g")
   hold_with(tab, :finger)
   wait(1s)
@@ -55,7 +50,7 @@ test "a second finger's swipe from the eye leaves the visit unaided" {
 
 test "a swipe from a tooth during an outburst leaves the request alone" {
   set_time_limit(120s)
-  tab = open_tablet()
+  tab = open_game(size: tablet, has_touch: true)
   tab.tap("The toffee cart")
   tab.tap(tooth(8))
   hold_with(tab, each(Holder.finger, Holder.space))
@@ -71,7 +66,7 @@ fn tap_with_second_finger(tab: BrowserTab, target: Str) {
 
 test "a tap on a tooth during an outburst counts, whichever finger lifts first" {
   set_time_limit(120s)
-  tab = open_tablet()
+  tab = open_game(size: tablet, has_touch: true)
   tab.tap("The toffee cart")
   hold_with(tab, :finger)
   wait(3900ms)
@@ -83,7 +78,7 @@ test "a tap on a tooth during an outburst counts, whichever finger lifts first" 
 
 test "a second finger can turn the sound off and open the help, which stays open" {
   set_time_limit(120s)
-  tab = open_tablet()
+  tab = open_game(size: tablet, has_touch: true)
   hold_with(tab, :finger)
   wait(1s)
   tap_with_second_finger(tab, "Turn the sound off")
@@ -134,7 +129,7 @@ fn make_gesture(tab: BrowserTab, gesture: Gesture, target: Str, holder: Holder) 
 
 // No time passes, so he's in a flinch throughout, when every one of these controls works.
 fn expect_only_taps_count(holder: Holder, targets: [Text]) {
-  tab = open_tablet()
+  tab = open_game(size: tablet, has_touch: true)
   tab.press("space")
   for target in targets {
     for gesture in Gesture.all {
@@ -162,8 +157,7 @@ test "the same goes while Space or the mouse holds" {
 
 test "a finger that scrolls the page does nothing to the tooth that goes along under it" {
   set_time_limit(120s)
-  tab = open_tablet()
-  tab.resize(360, 800)
+  tab = open_game(size: (360, 800), has_touch: true)
   tab.press("space")
   hold_with(tab, :space)
   top = tab.bounding_box(tooth(2)).y
@@ -176,7 +170,7 @@ test "a finger that scrolls the page does nothing to the tooth that goes along u
 test "a tap is judged as the finger lifts, so it works in an outburst but not behind a dialog" {
   set_time_limit(120s)
   has_dialog = each(false, true)
-  tab = open_tablet()
+  tab = open_game(size: tablet, has_touch: true)
   tab.tap("The toffee cart")
   hold_with(tab, :finger)
   tab.finger_down(tooth(2), 15, 15, finger: 2)
@@ -189,7 +183,7 @@ test "a tap is judged as the finger lifts, so it works in an outburst but not be
 test "a second finger can close a dialog while the first is down, and its double tap counts once" {
   set_time_limit(120s)
   (opener, closer) = each(("Start again", "Stay"), ("How to play", "I'll be good"))
-  tab = open_tablet()
+  tab = open_game(size: tablet, has_touch: true)
   hold_with(tab, :finger)
   wait(1s)
   tap_with_second_finger(tab, opener)
@@ -205,7 +199,7 @@ test "a second finger can close a dialog while the first is down, and its double
 
 test "a second finger's tap outside the help closes it, and one inside doesn't" {
   set_time_limit(120s)
-  tab = open_tablet()
+  tab = open_game(size: tablet, has_touch: true)
   hold_with(tab, :finger)
   tap_with_second_finger(tab, "How to play")
   wait(600ms)

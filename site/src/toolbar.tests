@@ -1,4 +1,4 @@
-import test_tabs { css, open_blank_tab, wait }
+import test_tabs { css, wait }
 import ./helpers { open_game }
 
 with test_tabs
@@ -66,8 +66,7 @@ test "R starts again with a clean bill, once that's confirmed" {
 test "on a phone, the page fits and the button needs no scrolling" {
   set_time_limit(120s)
   (width, height) = each((360, 640), (844, 390))
-  tab = open_game()
-  tab.resize(width, height)
+  tab = open_game(size: (width, height))
   button = tab.bounding_box(css("#hold"))
   expect not tab.overflows_horizontally(css("html")) and button.y + button.height <= F64(height)
 }
@@ -118,10 +117,7 @@ test "the guide can be turned off though the choice can't be saved" {
 
 test "a second finger can turn the guide off while the first holds" {
   set_time_limit(120s)
-  tab = open_blank_tab()
-  tab.add_touch_screen()
-  tab.visit("/")
-  tab.set_frame_rate(12)
+  tab = open_game(has_touch: true)
   tab.finger_down(css("#hold"), 20, 20)
   wait(300ms)
   tab.finger_down("Turn the guide off", 10, 10, finger: 2)
@@ -135,10 +131,7 @@ test "a second finger can turn the guide off while the first holds" {
 
 test "the picture, the ribbon and the button are in view together, with every best bill showing" {
   set_time_limit(120s)
-  tab = open_blank_tab()
-  if each(false, true) { tab.add_touch_screen() }
-  tab.visit("/")
-  tab.set_frame_rate(12)
+  tab = open_game(has_touch: each(false, true))
   tab.store(
     :local,
     "records",
@@ -177,8 +170,7 @@ test "the help explains how to ask for a tooth" {
 test "the help opens at its top, though it's longer than a phone's screen" {
   set_time_limit(120s)
   (width, height) = each((1280, 720), (360, 640), (800, 390))
-  tab = open_game()
-  tab.resize(width, height)
+  tab = open_game(size: (width, height))
   tab.press("?")
   wait(500ms)
   (title, button) = (tab.bounding_box(css("dialog h2")), tab.bounding_box("I'll be good"))
