@@ -1,5 +1,5 @@
 import test_tabs { BrowserTab, becomes_true, css, wait }
-import ./helpers { PlainWobble, open_game, small_window }
+import ./helpers { PlainWobble, hold_to_the_end, open_game, press, small_window, tooth }
 import ./wobble { Wobble }
 
 with test_tabs, Wobble = PlainWobble {}
@@ -41,8 +41,6 @@ test "once the drill is batted to her, she chooses the tooth that needs it" {
   expect tab.texts(css(".current, #procedure")) == ["7 Decay", "Drilling with the drill"]
 }
 
-fn cell(number: Int) -> Text { css(".teeth li:nth-child({number}) button") }
-
 // Each tooth that's marked as asked for, and then the lines about what she's doing.
 fn marked_and_doing(tab: BrowserTab) -> List<Text> {
   // The mark is a hand for the eye, and a pressed button for a screen reader.
@@ -56,7 +54,7 @@ test "a tooth that's clicked is marked until it's sound, and Space still holds" 
   set_time_limit(120s)
   tab = open_game()
   expect marked_and_doing(tab) == ["Scaling with the scaler"]
-  tab.click(cell(4))
+  tab.click(tooth(4))
   expect marked_and_doing(tab) == ["4 Stain", "Polishing with the brush"]
   expect tab.texts(css("#hold, #total")) == ["Hold still", "£0"]
 
@@ -65,7 +63,7 @@ test "a tooth that's clicked is marked until it's sound, and Space still holds" 
   expect marked_and_doing(tab) == ["4 Stain", "Polishing with the brush"]
   wait(100ms)
   expect marked_and_doing(tab) == ["Scaling with the scaler"]
-  expect tab.texts(cell(4)) == ["Sound"] and tab.texts(css(".current")) == ["2 Tartar"]
+  expect tab.texts(tooth(4)) == ["Sound"] and tab.texts(css(".current")) == ["2 Tartar"]
   tab.key_up("space")
   expect tab.texts(css("#hold, #total")) == ["Hold still", "£4"]
 }
@@ -73,7 +71,7 @@ test "a tooth that's clicked is marked until it's sound, and Space still holds" 
 test "Enter presses a tooth that has the focus, and Space doesn't" {
   set_time_limit(120s)
   tab = open_game()
-  tab.press_in(cell(4), "enter")
+  tab.press_in(tooth(4), "enter")
   tab.key_down("space")
   wait(300ms)
   tab.key_up("space")
@@ -85,7 +83,7 @@ test "a tooth can be tapped, and a new visit starts with none marked" {
   set_time_limit(120s)
   tab = open_game(has_touch: true)
   tab.tap("The toffee cart")
-  tab.tap(cell(8))
+  tab.tap(tooth(8))
   expect marked_and_doing(tab) == ["8 Decay", "Drilling with the drill"]
   expect tab.texts(css(".current")) == ["8 Decay"]
   tab.tap("Start again")
@@ -102,7 +100,7 @@ test "each of the keys 1 to 8 points at its own tooth, once for each press" {
     tab.key_repeat("{number}")
     tab.key_up("{number}")
     expect tab.texts(css("[aria-pressed=true] b")) == ["{number}"]
-    expect tab.attribute(cell(number), "aria-pressed") == "true"
+    expect tab.attribute(tooth(number), "aria-pressed") == "true"
   }
 
   for other_key in ["0", "9", "ctrl+1", "alt+2"] {
@@ -120,7 +118,7 @@ test "the guide foresees a hold that starts with the tooth that's asked for" {
   expect tab.texts(css("#countdown")) == ["Last chance in 3.9 s"]
   wait(2900ms)
   expect marked_and_doing(tab) == ["Drilling with the drill"]
-  expect tab.texts(cell(2)) == ["Sound"] and tab.texts(css(".current")) == ["1 Decay"]
+  expect tab.texts(tooth(2)) == ["Sound"] and tab.texts(css(".current")) == ["1 Decay"]
   wait(2200ms)
   expect tab.texts(css("#total")) == ["£179"]
 }
@@ -155,9 +153,7 @@ test "a request that's taken back leaves the visit as it would have been, and un
   expect marked_and_doing(tab) == ["4 Stain", "Polishing with the brush"]
   tab.press("4")
   expect marked_and_doing(tab) == ["Scaling with the scaler"]
-  tab.key_down("space")
-  wait(31s)
-  expect tab.texts(css("#total")) == ["£232"] and tab.has_text(css(".farewell"), "unaided")
+  expect hold_to_the_end(tab, within: 31s) == 232 and tab.has_text(css(".farewell"), "unaided")
 }
 
 test "pointing does nothing during a hold, paused or not" {
@@ -170,7 +166,7 @@ test "pointing does nothing during a hold, paused or not" {
   tab.press("?")
   tab.key_up("space")
   tab.click("I'll be good")
-  tab.click(cell(4))
+  tab.click(tooth(4))
   wait(500ms)
   expect marked_and_doing(tab) == ["Scaling with the scaler"]
   expect tab.texts(css("#hold, #total")) == ["Paused. Hold to go on", "£0"]
@@ -209,10 +205,10 @@ test "a second finger can point during an outburst, while the first is still dow
   set_time_limit(120s)
   tab = open_game(size: (1280, 720), has_touch: true)
   tab.tap("The toffee cart")
-  tab.finger_down(css("#hold"), 20, 20)
+  press(tab, :finger)
   for (pause, marked) in [(1s, ""), (2900ms, "2 Stain")] {
     wait(pause)
-    tab.finger_down(cell(2), 10, 10, finger: 2)
+    tab.finger_down(tooth(2), 10, 10, finger: 2)
     tab.finger_up(finger: 2)
     expect tab.texts(css(".teeth [aria-pressed=true]")).join("") == marked
     expect tab.is_visible("Let go to flinch")

@@ -1,5 +1,5 @@
 import test_tabs { BrowserTab, becomes_true, css, wait }
-import ./helpers { open_game }
+import ./helpers { open_game, press }
 
 with test_tabs
 
@@ -83,7 +83,7 @@ test "a hold pauses when the window loses the focus but stays in view" {
 test "a touch that's canceled pauses too" {
   set_time_limit(120s)
   tab = open_game(has_touch: true, frame_rate: 60)
-  tab.finger_down(css("#hold"), 20, 20)
+  press(tab, :finger)
   wait(500ms)
   tab.cancel_touch()
   wait(200ms)

@@ -1,10 +1,8 @@
 import test_tabs { BrowserTab, css, wait }
-import ./helpers { PlainWobble, open_game }
+import ./helpers { Device, PlainWobble, hold_to_the_end, open_game, press, release }
 import ./wobble { Wobble }
 
 with test_tabs, Wobble = PlainWobble {}
-
-type Device = mouse | finger
 
 // In pixels, from the window's top left corner.
 data Spot { x: F64, y: F64 }
@@ -15,24 +13,15 @@ fn middle(tab: BrowserTab, target: Str) -> Spot {
 }
 
 // This lands on whatever is at that spot by now.
-fn press(tab: BrowserTab, device: Device, spot: Spot) {
+fn press_at(tab: BrowserTab, device: Device, spot: Spot) {
   front = css(if tab.count(css("dialog[open]")) > 0 { "dialog[open]" } else { "html" })
   box = tab.bounding_box(front)
-  if device == :finger {
-    tab.finger_down(front, spot.x - box.x, spot.y - box.y)
-  } else {
-    tab.point_at(front, spot.x - box.x, spot.y - box.y)
-    tab.pointer_down()
-  }
-}
-
-fn lift(tab: BrowserTab, device: Device) {
-  if device == :finger { tab.finger_up() } else { tab.pointer_up() }
+  press(tab, device, target: front, x: spot.x - box.x, y: spot.y - box.y)
 }
 
 fn click_at(tab: BrowserTab, device: Device, spot: Spot) {
-  press(tab, device, spot)
-  lift(tab, device)
+  press_at(tab, device, spot)
+  release(tab, device)
 }
 
 fn double_click(tab: BrowserTab, device: Device, target: Str) {
@@ -49,10 +38,7 @@ fn ask_to_leave_at_four_seconds(tab: BrowserTab) {
   tab.key_up("space")
 }
 
-fn finish_the_checkup(tab: BrowserTab) {
-  tab.key_down("space")
-  wait(31s)
-  tab.key_up("space")
+fn scroll_to_next_steps(tab: BrowserTab) {
   tab.scroll_by(css("canvas"), 0, 2000)
   wait(500ms)
 }
@@ -94,14 +80,15 @@ test "a press 0.6 s after the click on Leave starts a hold" {
   spot = middle(tab, "Leave")
   click_at(tab, :mouse, spot)
   wait(600ms)
-  press(tab, :mouse, spot)
+  press_at(tab, :mouse, spot)
   expect standing(tab) == ["Let go to flinch", "0%", "£0"]
 }
 
 test "a double click on Next appointment begins the toffee cart at rest" {
   set_time_limit(5m)
   tab = open_game(size: (800, 390))
-  finish_the_checkup(tab)
+  _ = hold_to_the_end(tab, within: 31s)
+  scroll_to_next_steps(tab)
   double_click(tab, :mouse, "Next appointment")
   wait(2s)
   expect standing(tab) == ["Hold still", "0%", "£0"] and tab.is_visible("5 teeth to go")
@@ -117,10 +104,10 @@ fn expect_only_one_click(tab: BrowserTab, device: Device, spot: Spot) {
   after_one = seen(tab)
   click_at(tab, device, spot)
   wait(200ms)
-  press(tab, device, spot)
+  press_at(tab, device, spot)
   wait(700ms)
   expect (spot, seen(tab)) == (spot, after_one)
-  lift(tab, device)
+  release(tab, device)
   wait(100ms)
   expect (spot, seen(tab)) == (spot, after_one)
 }
@@ -170,7 +157,8 @@ test "more clicks on anything that starts the next visit do no more than the fir
     (Device.finger, 800, 390, "Next appointment"),
   )
   tab = open_game(size: (width, height), has_touch: device == :finger)
-  finish_the_checkup(tab)
+  _ = hold_to_the_end(tab, within: 31s)
+  scroll_to_next_steps(tab)
   expect_only_one_click(tab, device, middle(tab, starter))
   expect standing(tab) == ["Hold still", "0%", "£0"]
 }
@@ -198,13 +186,13 @@ test "a press after an answer is left out just if it's within half a second and 
     spot = middle(tab, "Stay")
     click_at(tab, device, spot)
     wait(pause)
-    press(tab, device, Spot { x: spot.x + across, y: spot.y + down })
+    press_at(tab, device, Spot { x: spot.x + across, y: spot.y + down })
     is_holding = standing(tab)[0] == "Let go to flinch"
     expect (pause, across, down, is_holding) == (pause, across, down, works)
 
     // Space keeps the hold, so that lifting lets nothing out.
     tab.key_down("space")
-    lift(tab, device)
+    release(tab, device)
   }
 }
 
@@ -216,7 +204,7 @@ test "a press works at once if a key closed the dialog, whatever was clicked jus
   click_at(tab, :mouse, spot)
   tab.press(opener)
   tab.press(closer)
-  press(tab, :mouse, spot)
+  press_at(tab, :mouse, spot)
   expect standing(tab) == ["Let go to flinch", "0%", "£4"]
 }
 
@@ -227,7 +215,7 @@ test "a press that's left out neither keeps up a hold nor pauses it" {
   ask_to_leave_at_four_seconds(tab)
   spot = middle(tab, "Stay")
   click_at(tab, :finger, spot)
-  press(tab, :finger, spot)
+  press_at(tab, :finger, spot)
   tab.key_down("space")
   if is_canceled { tab.cancel_touch() }
   expect standing(tab) == ["Let go to flinch", "71%", "£0"]

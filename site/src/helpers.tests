@@ -1,5 +1,5 @@
 // What the page's tests share.
-import test_tabs { BrowserTab, css, open_blank_tab, wait }
+import test_tabs { BrowserTab, becomes_true, css, open_blank_tab, wait }
 import ./wobble { Wobble }
 
 // A small picture makes a long test quicker.
@@ -18,6 +18,55 @@ pub fn open_game(
   tab.set_frame_rate(frame_rate)
   if size is some((width, height)) { tab.resize(width, height) }
   tab
+}
+
+pub fn tooth(number: Int) -> Text { css(".teeth li:nth-child({number}) button") }
+
+pub type Device = mouse | finger | space
+
+// This holds the button, unless it's given another target. Space takes no aim.
+pub fn press(
+  tab: BrowserTab,
+  device: Device,
+  target: Str = css("#hold"),
+  x: F64 = 20.0,
+  y: F64 = 20.0,
+) {
+  match device {
+    :finger => tab.finger_down(target, x, y)
+    :space => tab.key_down("space")
+    :mouse => {
+      tab.point_at(target, x, y)
+      tab.pointer_down()
+    }
+  }
+}
+
+pub fn release(tab: BrowserTab, device: Device) {
+  match device {
+    :finger => tab.finger_up()
+    :space => tab.key_up("space")
+    :mouse => tab.pointer_up()
+  }
+}
+
+// Never lets go until the visit is over, and returns the total of the bill.
+pub fn hold_to_the_end(tab: BrowserTab, device: Device = :space, within: Duration = 3m) -> Int {
+  press(tab, device)
+  total = wait_for_the_bill(tab, within)
+  release(tab, device)
+  total
+}
+
+// Checks that the finished bill has one line for each breakage and adds up, and returns its total.
+pub fn wait_for_the_bill(tab: BrowserTab, within: Duration) -> Int {
+  expect becomes_true(within, () => tab.is_visible("Your bill for the room"))
+  items = tab.texts(css(".invoice td:first-child"))
+  total = tab.texts(css(".invoice td:last-child"))
+    .sum(amount => amount.replace("£", "").to_int() else panic("not an amount"))
+  expect Set.of(items).size == items.size and tab.texts(css("#total")) == ["£{total}"]
+  expect tab.has_text(css(".farewell"), " and {items.size - 1} breakages.")
+  total
 }
 
 // Holds from the start of the checkup until an outburst, just as the tail passes the five jars.

@@ -1,5 +1,5 @@
 import test_tabs { BrowserTab, becomes_true, css, wait }
-import ./helpers { PlainWobble, color_in_room, open_game, small_window }
+import ./helpers { PlainWobble, color_in_room, open_game, small_window, wait_for_the_bill }
 import ./wobble { Wobble }
 
 with test_tabs, Wobble = PlainWobble {}
@@ -165,6 +165,5 @@ test "never letting go gives each hold its own guide, and the same bill with it 
     expect seen.all(((said, marked)) => said == "" and marked.is_empty())
   }
 
-  expect becomes_true(12s, () => tab.is_visible("Your bill for the room"))
-  expect tab.texts(css("#total")) == ["£232"]
+  expect wait_for_the_bill(tab, within: 12s) == 232
 }

@@ -1,27 +1,12 @@
 import test_tabs { BrowserTab, becomes_true, css, role, wait }
-import ./helpers { open_game, small_window }
+import ./helpers { hold_to_the_end, open_game, small_window }
 
 with test_tabs
-
-// Checks that a finished bill has one line for each breakage and adds up, and returns its total.
-fn check_bill(tab: BrowserTab) -> Int {
-  items = tab.texts(css(".invoice td:first-child"))
-  total = tab.texts(css(".invoice td:last-child"))
-    .sum(amount => amount.replace("£", "").to_int() else panic("not an amount"))
-  expect Set.of(items).size == items.size and tab.texts(css("#total")) == ["£{total}"]
-  expect tab.has_text(css(".farewell"), " and {items.size - 1} breakages.")
-  total
-}
 
 test "a whole visit ends with a smile, a bill that adds up, and a record that's kept" {
   set_time_limit(5m)
   tab = open_game(size: small_window)
-  tab.hover(css("#hold"))
-  tab.pointer_down()
-  expect becomes_true(40s, () => tab.is_visible("Your bill for the room"))
-  tab.pointer_up()
-
-  total = check_bill(tab)
+  total = hold_to_the_end(tab, device: :mouse, within: 40s)
   expect tab.texts(css(".invoice td"))[0] == "Calming tea, 4 cups"
   expect tab.has_text(css(".farewell"), "A perfect smile, in 4 flinches and ")
   expect total > 140 and tab.count(css(".stamp.disaster")) == 1
@@ -35,15 +20,6 @@ test "a whole visit ends with a smile, a bill that adds up, and a record that's 
     and tab.count(css(".badge")) == 1
 }
 
-// Never lets go, and returns the total of the bill that comes of it.
-fn hold_to_the_end(tab: BrowserTab) -> Text {
-  tab.resize(small_window.0, small_window.1)
-  tab.key_down("space")
-  expect becomes_true(3m, () => tab.is_visible("Your bill for the room"))
-  tab.key_up("space")
-  "£{check_bill(tab)}"
-}
-
 // The badge on each appointment's tab, or "" for one that has none.
 fn badges(tab: BrowserTab) -> List<Text> {
   [1, 2, 3].map(place => tab.texts(css("[role=tab]:nth-of-type({place}) .badge")).join(""))
@@ -52,11 +28,11 @@ fn badges(tab: BrowserTab) -> List<Text> {
 test "a better bill replaces the best for its own appointment, and for no other" {
   set_time_limit(10m)
   place = each(2, 3)
-  tab = open_game()
+  tab = open_game(size: small_window)
   tab.store(:local, "records", `{"best":{"checkup":9001,"toffee":9002,"knight":9003}}`)
   tab.click(css("[role=tab]:nth-of-type({place})"))
   var expected: List<Text> = ["best £9,001", "best £9,002", "best £9,003"]
-  expected[place - 1] = "best {hold_to_the_end(tab)}"
+  expected[place - 1] = "best £{hold_to_the_end(tab)}"
   expect badges(tab) == expected
   tab.reload()
   expect badges(tab) == expected
@@ -64,7 +40,7 @@ test "a better bill replaces the best for its own appointment, and for no other"
 
 test "a worse bill leaves the best alone, and so does a visit that's given up" {
   set_time_limit(5m)
-  tab = open_game()
+  tab = open_game(size: small_window)
   tab.store(:local, "records", `{"best":{"checkup":35,"toffee":61}}`)
   tab.key_down("space")
   wait(300ms)
@@ -139,7 +115,7 @@ test "staying in the middle of a flinch pauses it, and the next press plays it o
 
 test "one press of Space too many does nothing, whichever control had the focus" {
   set_time_limit(10m)
-  tab = open_game()
+  tab = open_game(size: small_window)
   tab.focus(each("Start again", "Turn the sound off", "How to play", "The toffee cart"))
   _ = hold_to_the_end(tab)
   before = tab.screen()
@@ -150,10 +126,7 @@ test "one press of Space too many does nothing, whichever control had the focus"
 test "Space presses the next buttons, though the one that was held has gone" {
   set_time_limit(5m)
   tab = open_game(size: small_window)
-  tab.hover(css("#hold"))
-  tab.pointer_down()
-  expect becomes_true(40s, () => tab.is_visible("Your bill for the room"))
-  tab.pointer_up()
+  _ = hold_to_the_end(tab, device: :mouse, within: 40s)
   tab.press_in("Next appointment", "space")
   expect tab.is_visible("5 teeth to go")
 }
@@ -168,12 +141,12 @@ fn both_badges(tab: BrowserTab) -> List<Text> {
 
 test "a best from before the guide counts as both, and a guided visit only beats one" {
   set_time_limit(5m)
-  tab = open_game()
+  tab = open_game(size: small_window)
   tab.store(:local, "records", `{"best":{"checkup":9001}}`)
   tab.reload()
   expect both_badges(tab) == ["best £9,001", "unaided £9,001"]
   tab.press("g")
-  expected: List<Text> = ["best {hold_to_the_end(tab)}", "unaided £9,001"]
+  expected: List<Text> = ["best £{hold_to_the_end(tab)}", "unaided £9,001"]
   expect both_badges(tab) == expected
   tab.reload()
   expect both_badges(tab) == expected
@@ -181,7 +154,7 @@ test "a best from before the guide counts as both, and a guided visit only beats
 
 test "turning the guide on and off between holds leaves a visit unaided" {
   set_time_limit(5m)
-  tab = open_game()
+  tab = open_game(size: small_window)
   tab.press("g")
   tab.press("space")
   for pause in [100ms, 1s] {  // That's during the flinch, and then at rest.
@@ -193,13 +166,13 @@ test "turning the guide on and off between holds leaves a visit unaided" {
 
   total = hold_to_the_end(tab)
   expect tab.has_text(css(".farewell"), "A perfect smile, unaided, in ")
-  expect both_badges(tab) == ["best {total}", "unaided {total}"]
+  expect both_badges(tab) == ["best £{total}", "unaided £{total}"]
 }
 
 test "a glimpse of the guide during a hold, even a paused one, sets no unaided best" {
   set_time_limit(10m)
   way = each("holding", "paused", "paused, from another tab")
-  tab = open_game()
+  tab = open_game(size: small_window)
   tab.press("g")
   tab.key_down("space")
   wait(300ms)
@@ -216,16 +189,16 @@ test "a glimpse of the guide during a hold, even a paused one, sets no unaided b
   tab.key_up("space")
   total = hold_to_the_end(tab)
   expect tab.has_text(css(".farewell"), "A perfect smile, in ")
-  expect both_badges(tab) == ["best {total}", ""]
+  expect both_badges(tab) == ["best £{total}", ""]
 }
 
 test "starting again with the guide off begins a visit that's unaided" {
   set_time_limit(5m)
-  tab = open_game()
+  tab = open_game(size: small_window)
   tab.press("space")
   tab.press("g")
   tab.press("r")
   tab.click("Leave")
   total = hold_to_the_end(tab)
-  expect tab.has_text(css(".farewell"), "unaided") and badges(tab) == ["unaided {total}", "", ""]
+  expect tab.has_text(css(".farewell"), "unaided") and badges(tab) == ["unaided £{total}", "", ""]
 }

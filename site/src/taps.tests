@@ -1,34 +1,10 @@
 import test_tabs { BrowserTab, css, wait }
-import ./helpers { PlainWobble, open_game }
+import ./helpers { Device, PlainWobble, open_game, press, release, tooth, wait_for_the_bill }
 import ./wobble { Wobble }
 
 with test_tabs, Wobble = PlainWobble {}
 
 const tablet = (1024, 768)
-
-// What's holding him still, while finger 2 taps or swipes.
-type Holder = finger | space | mouse
-
-fn hold_with(tab: BrowserTab, holder: Holder) {
-  match holder {
-    :finger => tab.finger_down(css("#hold"), 20, 20)
-    :space => tab.key_down("space")
-    :mouse => {
-      tab.hover(css("#hold"))
-      tab.pointer_down()
-    }
-  }
-}
-
-fn let_go_of(tab: BrowserTab, holder: Holder) {
-  match holder {
-    :finger => tab.finger_up()
-    :space => tab.key_up("space")
-    :mouse => tab.pointer_up()
-  }
-}
-
-fn tooth(number: Int) -> Text { css(".teeth li:nth-child({number}) button") }
 
 fn swipe_from(tab: BrowserTab, target: Str) {
   tab.finger_down(target, 15, 15, finger: 2)
@@ -40,11 +16,11 @@ test "a second finger's swipe from the eye leaves the visit unaided" {
   set_time_limit(5m)
   tab = open_game(size: tablet, has_touch: true)
   tab.press("g")
-  hold_with(tab, :finger)
+  press(tab, :finger)
   wait(1s)
   swipe_from(tab, "Turn the guide on")
   expect tab.is_visible("Turn the guide on") and tab.is_visible("Let go to flinch")
-  wait(30s)
+  _ = wait_for_the_bill(tab, within: 30s)
   expect tab.has_text(css(".farewell"), "unaided")
 }
 
@@ -53,7 +29,7 @@ test "a swipe from a tooth during an outburst leaves the request alone" {
   tab = open_game(size: tablet, has_touch: true)
   tab.tap("The toffee cart")
   tab.tap(tooth(8))
-  hold_with(tab, each(Holder.finger, Holder.space))
+  press(tab, each(Device.finger, Device.space))
   wait(3900ms)
   swipe_from(tab, tooth(2))
   expect tab.texts(css(".teeth [aria-pressed=true] b, #total")) == ["8", "£235"]
@@ -68,7 +44,7 @@ test "a tap on a tooth during an outburst counts, whichever finger lifts first" 
   set_time_limit(120s)
   tab = open_game(size: tablet, has_touch: true)
   tab.tap("The toffee cart")
-  hold_with(tab, :finger)
+  press(tab, :finger)
   wait(3900ms)
   tab.finger_down(tooth(2), 15, 15, finger: 2)
   for finger in each([1, 2], [2, 1]) { tab.finger_up(finger: finger) }
@@ -79,14 +55,14 @@ test "a tap on a tooth during an outburst counts, whichever finger lifts first" 
 test "a second finger can turn the sound off and open the help, which stays open" {
   set_time_limit(120s)
   tab = open_game(size: tablet, has_touch: true)
-  hold_with(tab, :finger)
+  press(tab, :finger)
   wait(1s)
   tap_with_second_finger(tab, "Turn the sound off")
   expect tab.is_visible("Turn the sound on") and tab.is_visible("Let go to flinch")
   tap_with_second_finger(tab, "How to play")
   expect tab.is_visible("How to be a good patient")
   expect tab.texts(css("#hold")) == ["Paused. Hold to go on"]
-  let_go_of(tab, :finger)
+  release(tab, :finger)
   wait(1s)
   expect tab.is_visible("How to be a good patient") and tab.texts(css("#total")) == ["£0"]
 }
@@ -109,10 +85,11 @@ fn settings(tab: BrowserTab) -> (List<Text>, List<Bool>) {
   )
 }
 
-fn make_gesture(tab: BrowserTab, gesture: Gesture, target: Str, holder: Holder) {
-  if gesture != :early_tap { hold_with(tab, holder) }
+// Finger 2 makes the gesture, while `holder` holds him still.
+fn make_gesture(tab: BrowserTab, gesture: Gesture, target: Str, holder: Device) {
+  if gesture != :early_tap { press(tab, holder) }
   tab.finger_down(target, 15, 5, finger: 2)
-  if gesture == :early_tap { hold_with(tab, holder) }
+  if gesture == :early_tap { press(tab, holder) }
   path: List<F64> = match gesture {
     :shaky_tap => [11.0]
     :swipe => [215.0]
@@ -122,13 +99,13 @@ fn make_gesture(tab: BrowserTab, gesture: Gesture, target: Str, holder: Holder) 
   }
 
   for y in path { tab.finger_move(target, 15, y, finger: 2) }
-  if gesture == :late_tap { let_go_of(tab, holder) }
+  if gesture == :late_tap { release(tab, holder) }
   tab.finger_up(finger: 2)
-  if gesture != :late_tap { let_go_of(tab, holder) }
+  if gesture != :late_tap { release(tab, holder) }
 }
 
 // No time passes, so he's in a flinch throughout, when every one of these controls works.
-fn expect_only_taps_count(holder: Holder, targets: [Text]) {
+fn expect_only_taps_count(holder: Device, targets: [Text]) {
   tab = open_game(size: tablet, has_touch: true)
   tab.press("space")
   for target in targets {
@@ -152,14 +129,14 @@ test "while a finger holds, a tap on any control counts once, and a swipe doesn'
 
 test "the same goes while Space or the mouse holds" {
   set_time_limit(10m)
-  expect_only_taps_count(each(Holder.space, Holder.mouse), [tooth(2), tool(2), tool(4)])
+  expect_only_taps_count(each(Device.space, Device.mouse), [tooth(2), tool(2), tool(4)])
 }
 
 test "a finger that scrolls the page does nothing to the tooth that goes along under it" {
   set_time_limit(120s)
   tab = open_game(size: (360, 800), has_touch: true)
   tab.press("space")
-  hold_with(tab, :space)
+  press(tab, :space)
   top = tab.bounding_box(tooth(2)).y
   tab.finger_down(tooth(2), 15, 15)
   tab.finger_move(tooth(2), 15, -85)
@@ -172,7 +149,7 @@ test "a tap is judged as the finger lifts, so it works in an outburst but not be
   has_dialog = each(false, true)
   tab = open_game(size: tablet, has_touch: true)
   tab.tap("The toffee cart")
-  hold_with(tab, :finger)
+  press(tab, :finger)
   tab.finger_down(tooth(2), 15, 15, finger: 2)
   wait(3900ms)
   if has_dialog { tab.press("r") }
@@ -184,7 +161,7 @@ test "a second finger can close a dialog while the first is down, and its double
   set_time_limit(120s)
   (opener, closer) = each(("Start again", "Stay"), ("How to play", "I'll be good"))
   tab = open_game(size: tablet, has_touch: true)
-  hold_with(tab, :finger)
+  press(tab, :finger)
   wait(1s)
   tap_with_second_finger(tab, opener)
   wait(600ms)
@@ -200,7 +177,7 @@ test "a second finger can close a dialog while the first is down, and its double
 test "a second finger's tap outside the help closes it, and one inside doesn't" {
   set_time_limit(120s)
   tab = open_game(size: tablet, has_touch: true)
-  hold_with(tab, :finger)
+  press(tab, :finger)
   tap_with_second_finger(tab, "How to play")
   wait(600ms)
   for (x, stays_open) in [(10.0, true), (-100.0, false)] {

@@ -1,5 +1,5 @@
 import test_tabs { css, wait }
-import ./helpers { open_game }
+import ./helpers { open_game, press }
 
 with test_tabs
 
@@ -118,7 +118,7 @@ test "the guide can be turned off though the choice can't be saved" {
 test "a second finger can turn the guide off while the first holds" {
   set_time_limit(120s)
   tab = open_game(has_touch: true)
-  tab.finger_down(css("#hold"), 20, 20)
+  press(tab, :finger)
   wait(300ms)
   tab.finger_down("Turn the guide off", 10, 10, finger: 2)
   tab.finger_up(finger: 2)
