@@ -1,5 +1,5 @@
 import test_tabs { BrowserTab, becomes_true, css, wait }
-import ./helpers { PlainWobble, hold_to_the_end, open_game, press, small_window, tooth }
+import ./helpers { PlainWobble, hold_to_the_end, open_game, small_window, tooth }
 import ./wobble { Wobble }
 
 with test_tabs, Wobble = PlainWobble {}
@@ -199,18 +199,4 @@ test "a request waits for its tool, and the chart says so until she has it" {
   wait(6200ms)
   tab.key_up("space")
   expect marked_and_doing(tab) == ["7 Decay", "Drilling with the drill"]
-}
-
-test "a second finger can point during an outburst, while the first is still down" {
-  set_time_limit(120s)
-  tab = open_game(size: (1280, 720), has_touch: true)
-  tab.tap("The toffee cart")
-  press(tab, :finger)
-  for (pause, marked) in [(1s, ""), (2900ms, "2 Stain")] {
-    wait(pause)
-    tab.finger_down(tooth(2), 10, 10, finger: 2)
-    tab.finger_up(finger: 2)
-    expect tab.texts(css(".teeth [aria-pressed=true]")).join("") == marked
-    expect tab.is_visible("Let go to flinch")
-  }
 }

@@ -133,12 +133,3 @@ test "a click that's over within one frame is a flinch too, and she says to keep
   wait(300ms)
   expect tab.texts(css("#total")) == ["£4"] and tab.has_text(css(".remark"), "keep pressing")
 }
-
-test "the words over the gauge stay within it, however wide the window is" {
-  set_time_limit(120s)
-  tab = open_game(frame_rate: 60)
-  for width in 320..=1280 by 16 {
-    tab.resize(width, 800)
-    expect (width, tab.overflows_horizontally(css(".discomfort"))) == (width, false)
-  }
-}

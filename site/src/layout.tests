@@ -53,3 +53,42 @@ test "they're all in view in any window that's at least 360 by 600" {
 
   expect misfits == []
 }
+
+test "on a phone, the page fits and the button needs no scrolling" {
+  set_time_limit(120s)
+  (width, height) = each((360, 640), (844, 390))
+  tab = open_game(size: (width, height))
+  button = tab.bounding_box(css("#hold"))
+  expect not tab.overflows_horizontally(css("html")) and button.y + button.height <= F64(height)
+}
+
+test "the picture, the ribbon and the button are in view together, with every best bill showing" {
+  set_time_limit(120s)
+  tab = open_game(has_touch: each(false, true))
+  tab.store(
+    :local,
+    "records",
+    each(`{"best":{"checkup":232,"toffee":461,"knight":688}}`, `{"aided":{"checkup":232}}`),
+  )
+  for (width, height) in [(1280, 720), (360, 640), (800, 390)] {
+    tab.resize(width, height)
+    expect not tab.overflows_horizontally(css("html"))
+    parts = tab.bounding_boxes(css(".stage, .ribbon, #hold"))
+    expect parts.size == 3 and parts.all(part => part.y + part.height <= F64(height))
+
+    // The badges change with the guide, which mustn't move the button.
+    tab.press("g")
+    expect tab.bounding_box(css("#hold")) == parts[2]
+    expect not tab.overflows_horizontally(css("html"))
+    tab.press("g")
+  }
+}
+
+test "the words over the gauge stay within it, however wide the window is" {
+  set_time_limit(120s)
+  tab = open_game(frame_rate: 60)
+  for width in 320..=1280 by 16 {
+    tab.resize(width, 800)
+    expect (width, tab.overflows_horizontally(css(".discomfort"))) == (width, false)
+  }
+}

@@ -52,6 +52,34 @@ test "a tap on a tooth during an outburst counts, whichever finger lifts first" 
     == ["2", "Polishing with the brush", "£235"]
 }
 
+test "a second finger can point during an outburst, while the first is still down" {
+  set_time_limit(120s)
+  tab = open_game(size: (1280, 720), has_touch: true)
+  tab.tap("The toffee cart")
+  press(tab, :finger)
+  for (pause, marked) in [(1s, ""), (2900ms, "2 Stain")] {
+    wait(pause)
+    tab.finger_down(tooth(2), 10, 10, finger: 2)
+    tab.finger_up(finger: 2)
+    expect tab.texts(css(".teeth [aria-pressed=true]")).join("") == marked
+    expect tab.is_visible("Let go to flinch")
+  }
+}
+
+test "a second finger can turn the guide off while the first holds" {
+  set_time_limit(120s)
+  tab = open_game(has_touch: true)
+  press(tab, :finger)
+  wait(300ms)
+  tab.finger_down("Turn the guide off", 10, 10, finger: 2)
+  tab.finger_up(finger: 2)
+  wait(300ms)
+  expect tab.is_visible("Turn the guide on") and tab.is_visible("Let go to flinch")
+  tab.finger_up()
+  tab.tap("Turn the guide on")
+  expect tab.is_visible("Turn the guide off")
+}
+
 test "a second finger can turn the sound off and open the help, which stays open" {
   set_time_limit(120s)
   tab = open_game(size: tablet, has_touch: true)

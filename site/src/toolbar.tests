@@ -1,5 +1,5 @@
 import test_tabs { css, wait }
-import ./helpers { open_game, press }
+import ./helpers { open_game }
 
 with test_tabs
 
@@ -63,14 +63,6 @@ test "R starts again with a clean bill, once that's confirmed" {
   expect tab.texts(css("#total")) == ["£0"]
 }
 
-test "on a phone, the page fits and the button needs no scrolling" {
-  set_time_limit(120s)
-  (width, height) = each((360, 640), (844, 390))
-  tab = open_game(size: (width, height))
-  button = tab.bounding_box(css("#hold"))
-  expect not tab.overflows_horizontally(css("html")) and button.y + button.height <= F64(height)
-}
-
 test "a key that was already down presses nothing in a dialog, and a fresh press does" {
   set_time_limit(120s)
   key = each("space", "enter")
@@ -113,42 +105,6 @@ test "the guide can be turned off though the choice can't be saved" {
   tab.press("g")
   tab.click("The toffee cart")
   expect tab.is_visible("Turn the guide on")
-}
-
-test "a second finger can turn the guide off while the first holds" {
-  set_time_limit(120s)
-  tab = open_game(has_touch: true)
-  press(tab, :finger)
-  wait(300ms)
-  tab.finger_down("Turn the guide off", 10, 10, finger: 2)
-  tab.finger_up(finger: 2)
-  wait(300ms)
-  expect tab.is_visible("Turn the guide on") and tab.is_visible("Let go to flinch")
-  tab.finger_up()
-  tab.tap("Turn the guide on")
-  expect tab.is_visible("Turn the guide off")
-}
-
-test "the picture, the ribbon and the button are in view together, with every best bill showing" {
-  set_time_limit(120s)
-  tab = open_game(has_touch: each(false, true))
-  tab.store(
-    :local,
-    "records",
-    each(`{"best":{"checkup":232,"toffee":461,"knight":688}}`, `{"aided":{"checkup":232}}`),
-  )
-  for (width, height) in [(1280, 720), (360, 640), (800, 390)] {
-    tab.resize(width, height)
-    expect not tab.overflows_horizontally(css("html"))
-    parts = tab.bounding_boxes(css(".stage, .ribbon, #hold"))
-    expect parts.size == 3 and parts.all(part => part.y + part.height <= F64(height))
-
-    // The badges change with the guide, which mustn't move the button.
-    tab.press("g")
-    expect tab.bounding_box(css("#hold")) == parts[2]
-    expect not tab.overflows_horizontally(css("html"))
-    tab.press("g")
-  }
 }
 
 test "the help explains the guide, and lists its key" {
