@@ -1,5 +1,6 @@
 import test_tabs { BrowserTab, becomes_true, css, wait }
-import ./helpers { open_game, press }
+import ./helpers { PlainWobble, open_game, press }
+import ./wobble { Wobble }
 
 with test_tabs
 
@@ -132,4 +133,29 @@ test "a click that's over within one frame is a flinch too, and she says to keep
   tab.click("Hold still")
   wait(300ms)
   expect tab.texts(css("#total")) == ["£4"] and tab.has_text(css(".remark"), "keep pressing")
+}
+
+test "the gauge's bar turns from amber to red at three quarters" {
+  set_time_limit(120s)
+  tab = open_game()
+  tab.key_down("space")
+  wait(4300ms)
+  expect discomfort(tab) == 74 and tab.count(css(".track .dire")) == 0
+  wait(100ms)
+  expect discomfort(tab) == 76 and tab.count(css(".track .dire")) == 1
+}
+
+test "a second finger on the picture takes over the hold from one on the button"
+    with Wobble = PlainWobble {} {
+  set_time_limit(120s)
+  tab = open_game(size: (1024, 768), has_touch: true)
+  press(tab, :finger)
+  wait(500ms)
+  tab.finger_down(css("canvas"), 100, 100, finger: 2)
+  wait(500ms)
+  tab.finger_up()
+  wait(500ms)
+  expect discomfort(tab) == 21 and tab.texts(css("#hold, #total")) == ["Let go to flinch", "£0"]
+  tab.finger_up(finger: 2)
+  expect tab.texts(css(".invoice td, #total")) == ["Calming tea, 1 cup", "£4", "£4"]
 }

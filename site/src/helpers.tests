@@ -22,6 +22,10 @@ pub fn open_game(
 
 pub fn tooth(number: Int) -> Text { css(".teeth li:nth-child({number}) button") }
 
+pub fn her_remark(tab: BrowserTab) -> Text {
+  tab.texts(css(".remark")).join("").replace("Dr. Plover: ", "")
+}
+
 pub type Device = mouse | finger | space
 
 // This holds the button, unless it's given another target. Space takes no aim.

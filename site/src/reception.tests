@@ -1,5 +1,6 @@
 import test_tabs { BrowserTab, becomes_true, css, role, wait }
-import ./helpers { hold_to_the_end, open_game, small_window }
+import ./helpers { PlainWobble, her_remark, hold_to_the_end, open_game, small_window }
+import ./wobble { Wobble }
 
 with test_tabs
 
@@ -18,6 +19,24 @@ test "a whole visit ends with a smile, a bill that adds up, and a record that's 
   tab.reload()
   expect tab.texts(css("[role=tab]:first-child .badge")) == ["best £{total}"]
     and tab.count(css(".badge")) == 1
+}
+
+test "never letting go at the knight is a disaster, and he can only try again"
+    with Wobble = PlainWobble {} {
+  set_time_limit(10m)
+  tab = open_game(size: small_window)
+  tab.click("The whole knight")
+  expect her_remark(tab)
+    == "We've talked about peeling them first. Please don't even look at the vase."
+  expect hold_to_the_end(tab) == 651
+  expect tab.texts(css(".farewell, .stamp"))
+    == ["A perfect smile, in 12 flinches and 15 breakages.", "Natural disaster"]
+  expect tab.texts(css(".next-steps button")) == ["Try again"]
+  tab.click("Try again")
+  wait(500ms)
+  expect tab.texts(css("[aria-selected=true]"))[0].starts_with("The whole knight")
+  expect tab.texts(css("#hold, .discomfort b, #remaining, #total"))
+    == ["Hold still", "0%", "8 teeth to go", "£0"]
 }
 
 // The badge on each appointment's tab, or "" for one that has none.
