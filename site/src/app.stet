@@ -8,6 +8,7 @@ import ./controls { Controls, HoldArea }
 import ./double_clicks
 import ./game
 import ./invoice { Invoice }
+import ./keys
 import ./reception { AppointmentTabs, Farewell, NextSteps }
 import ./speaker { BrowserSpeaker, Speaker }
 import ./stage { Stage }
@@ -20,15 +21,13 @@ with Speaker = BrowserSpeaker {}, Wobble = RandomWobble {}
 view Page() {
   <main
     on.mount={
-      controls.ignore_repeats()
+      keys.ignore_repeats()
       // Taps come second, since they ask which presses are left out.
       double_clicks.listen()
       taps.listen()
     }
-    on.keydown={
-      if event.key == " " { controls.press_key(event) } else { toolbar.press_shortcut(event) }
-    }
-    on.keyup={controls.release_key(event)}
+    on.keydown={keys.hear_down(event)}
+    on.keyup={keys.hear_up(event)}
   >
     <header>
       <h1>"The Manticore Holds Still"</h1>

@@ -1,6 +1,6 @@
 // The one button, and the other ways to press it.
-import browser
 import ./game
+import ./keys
 import ./preview { Preview }
 import ./words
 
@@ -12,7 +12,7 @@ pub view Controls() {
         id="hold"
         class="primary"
         class.held={game.is_held}
-        on.keydown.enter={press_key(event)}
+        on.keydown.enter={keys.hold(event)}
       >
         if game.is_paused {
           "Paused. Hold to go on"
@@ -61,26 +61,4 @@ pub view HoldArea(children: view()) {
   >
     children()
   </div>
-}
-
-// A key that's held down would press any button that got the focus meanwhile. This listens on the
-// window, since no handler on the page hears the keys in a dialog.
-pub fn ignore_repeats() {
-  window.on_keydown(
-    event => if event.repeat and event.key is " " | "Enter" { event.prevent_default() },
-    capture: true,
-  )
-}
-
-pub fn press_key(event: KeyEvent) {
-  // Once the visit is over, Space goes back to pressing buttons.
-  if game.is_over or event.repeat { return }
-  event.prevent_default()
-  game.hold(:key(event.key))
-}
-
-pub fn release_key(event: KeyEvent) {
-  // Some browsers would otherwise click whichever button has the focus.
-  if game.is_held { event.prevent_default() }
-  game.let_go(:key(event.key))
 }

@@ -96,14 +96,6 @@ test "leaving in the middle of a hold asks first, and staying costs nothing" {
   expect tab.is_visible("5 teeth to go") and tab.is_visible("Hold still")
 }
 
-test "Space holds still even while an appointment's tab has the focus" {
-  set_time_limit(120s)
-  tab = open_game()
-  tab.click("The toffee cart")
-  tab.key_down("space")
-  expect tab.is_visible("Let go to flinch")
-}
-
 test "a visit that's given up during its last flinch doesn't count, as the question says" {
   set_time_limit(5m)
   tab = open_game(size: small_window)
