@@ -1,8 +1,8 @@
 // The one button, and the other ways to press it.
 import ./game
+import ./gauge { Gauge }
 import ./keys
 import ./preview { Preview }
-import ./words
 
 pub view Controls() {
   <div class="controls">
@@ -24,27 +24,6 @@ pub view Controls() {
       </button>
     </HoldArea>
     <Gauge/>
-  </div>
-}
-
-view Gauge() {
-  <div class="discomfort">
-    <p>
-      <span>"Discomfort " <b>"{game.discomfort_percent}%"</b></span>
-      if game.forecast is some(outcome) {
-        <strong id="forecast" class={if outcome.is_harmful() { "danger" } else { "success" }}>
-          {words.forecast(outcome)}
-        </strong>
-      } else {
-        <span class="key-hint wide-only muted">"Or hold the space bar"</span>
-      }
-    </p>
-    <div class="track" role="meter" aria-label="Discomfort" aria-valuenow={game.discomfort_percent}>
-      <div
-        class.dire={game.discomfort_percent >= 75}
-        style.width="{game.discomfort_percent}%"
-      ></div>
-    </div>
   </div>
 }
 

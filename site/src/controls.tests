@@ -1,29 +1,8 @@
 import test_tabs { BrowserTab, becomes_true, css, wait }
-import ./helpers { PlainWobble, open_game, press }
+import ./helpers { PlainWobble, discomfort, open_game, press }
 import ./wobble { Wobble }
 
 with test_tabs
-
-fn discomfort(tab: BrowserTab) -> Int {
-  tab.texts(css(".discomfort b"))[0].replace("%", "").to_int() else panic("not a percentage")
-}
-
-test "discomfort builds while Space is held, and goes when it's let go" {
-  set_time_limit(120s)
-  tab = open_game(frame_rate: 60)
-  wait(1s)
-  expect discomfort(tab) == 0
-  tab.key_down("space")
-  wait(1050ms)
-
-  // That's 35 ticks of leaning in, at 0.1% each, and about 70 of scaling, at 0.16%.
-  expect discomfort(tab) == 14 and tab.is_visible("Let go to flinch")
-  expect tab.attribute(css(".track div"), "style") == "width: 14%;"
-  expect tab.attribute(css(".current div"), "style") == "width: 20%;"  // That's 70 ticks of 350.
-  tab.key_up("space")
-  wait(50ms)
-  expect discomfort(tab) == 0 and tab.is_visible("Hold still")
-}
 
 test "the button and the picture can be held, even if the pointer slides off" {
   set_time_limit(120s)
@@ -133,16 +112,6 @@ test "a click that's over within one frame is a flinch too, and she says to keep
   tab.click("Hold still")
   wait(300ms)
   expect tab.texts(css("#total")) == ["£4"] and tab.has_text(css(".remark"), "keep pressing")
-}
-
-test "the gauge's bar turns from amber to red at three quarters" {
-  set_time_limit(120s)
-  tab = open_game()
-  tab.key_down("space")
-  wait(4300ms)
-  expect discomfort(tab) == 74 and tab.count(css(".track .dire")) == 0
-  wait(100ms)
-  expect discomfort(tab) == 76 and tab.count(css(".track .dire")) == 1
 }
 
 test "a second finger on the picture takes over the hold from one on the button"

@@ -22,6 +22,10 @@ pub fn open_game(
 
 pub fn tooth(number: Int) -> Text { css(".teeth li:nth-child({number}) button") }
 
+pub fn discomfort(tab: BrowserTab) -> Int {
+  tab.texts(css(".discomfort b"))[0].replace("%", "").to_int() else panic("not a percentage")
+}
+
 pub fn her_remark(tab: BrowserTab) -> Text {
   tab.texts(css(".remark")).join("").replace("Dr. Plover: ", "")
 }
