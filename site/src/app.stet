@@ -5,27 +5,22 @@ import widgets/dialog
 import widgets/tabs
 import ./chart { Chart }
 import ./controls { Controls, HoldArea }
-import ./double_clicks
 import ./game
+import ./input/keys
+import ./input/presses
 import ./invoice { Invoice }
-import ./keys
 import ./reception { AppointmentTabs, Farewell, NextSteps }
 import ./speaker { BrowserSpeaker, Speaker }
 import ./stage { Stage }
-import ./taps
 import ./toolbar { Toolbar }
 import ./wobble { RandomWobble, Wobble }
 
 with Speaker = BrowserSpeaker {}, Wobble = RandomWobble {}
 
+// input/presses.stet shows the way that a press takes.
 view Page() {
   <main
-    on.mount={
-      keys.ignore_repeats()
-      // Taps come second, since they ask which presses are left out.
-      double_clicks.listen()
-      taps.listen()
-    }
+    on.mount={presses.listen()}
     on.keydown={keys.hear_down(event)}
     on.keyup={keys.hear_up(event)}
   >

@@ -1,7 +1,7 @@
 // The one button, and the other ways to press it.
 import ./game
 import ./gauge { Gauge }
-import ./keys
+import ./input/keys
 import ./preview { Preview }
 
 pub view Controls() {

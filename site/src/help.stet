@@ -2,7 +2,7 @@
 import widgets/dialog
 import widgets/shortcuts
 import ./commands
-import ./double_clicks
+import ./input/double_clicks
 import ./game
 import ./rules/bill { tea_price }
 import ./words { money }

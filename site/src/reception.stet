@@ -1,7 +1,7 @@
 // Choosing an appointment, and what's on offer when one is over.
 import widgets/dialog
 import widgets/tabs
-import ./double_clicks
+import ./input/double_clicks
 import ./game
 import ./rules/appointments { Appointment }
 import ./words { money }

@@ -24,16 +24,7 @@ pub fn guard_spot() {
 
 pub fn ignores(pointer_id: Int) -> Bool { @ignored.has(pointer_id) }
 
-pub fn listen() {
-  window.on_pointerdown(event => hear_press(event), capture: true)
-  window.on_pointerup(event => hear_end(event), capture: true)
-  window.on_pointercancel(event => hear_end(event), capture: true)
-  window.on_mousedown(event => hear_mouse_event(event), capture: true)
-  window.on_click(event => hear_mouse_event(event), capture: true)
-  window.on_keydown(event => if not event.repeat { @latest = none }, capture: true)
-}
-
-fn hear_press(event: browser.PointerEvent) {
+pub fn hear_press(event: browser.PointerEvent) {
   now = Clock.monotonic()
   @guarded.retain(click => now - click.time < guarded_time)
   @ignores_mouse_events = @guarded.any(click => click.distance_to(event) <= guarded_pixels)
@@ -46,7 +37,7 @@ fn hear_press(event: browser.PointerEvent) {
   }
 }
 
-fn hear_end(event: browser.PointerEvent) {
+pub fn hear_end(event: browser.PointerEvent) {
   @ignores_mouse_events = @ignored.swap_remove(event.pointer_id)
   if @ignores_mouse_events {
     event.stop_propagation()
@@ -55,12 +46,16 @@ fn hear_end(event: browser.PointerEvent) {
   }
 }
 
-fn hear_mouse_event(event: MouseEvent) {
+pub fn hear_mouse_event(event: MouseEvent) {
   // A click that comes from a key has a count of 0.
   if @ignores_mouse_events and event.detail > 0 {
     event.prevent_default()
     event.stop_propagation()
   }
+}
+
+pub fn hear_key(event: browser.KeyboardEvent) {
+  if not event.repeat { @latest = none }
 }
 
 fn Click.distance_to(self, event: browser.PointerEvent) -> F64 {

@@ -1,6 +1,6 @@
 import test_tabs { BrowserTab, css, wait }
-import ./helpers { Device, PlainWobble, hold_to_the_end, open_game, press, release }
-import ./wobble { Wobble }
+import ../helpers { Device, PlainWobble, hold_to_the_end, open_game, press, release }
+import ../wobble { Wobble }
 
 with test_tabs, Wobble = PlainWobble {}
 

@@ -1,6 +1,6 @@
 import test_tabs { BrowserTab, css, wait }
-import ./helpers { Device, PlainWobble, open_game, press, release, tooth, wait_for_the_bill }
-import ./wobble { Wobble }
+import ../helpers { Device, PlainWobble, open_game, press, release, tooth, wait_for_the_bill }
+import ../wobble { Wobble }
 
 with test_tabs, Wobble = PlainWobble {}
 

@@ -1,7 +1,6 @@
 // The browser makes no click of a touch that overlaps another, so this makes it, for every control.
 // A lone finger's click is still the browser's, which knows when one is only stopping a scroll.
 import browser
-import ./double_clicks
 
 // A dialog hears the taps outside it.
 const tappable = "button, dialog"
@@ -15,44 +14,39 @@ data Finger { target: Element, x: F64, y: F64 }
 // The fingers that are down on a control, and haven't slid or scrolled.
 var tapping = Map<Int, Finger>()
 
-// This is true from when a second finger lands, until one lands alone.
-var is_crowded = false
+// Who makes the click when a finger lifts. It's the browser for a lone finger, and nobody once that
+// has slid. It's the page from when a second finger lands, until one lands alone.
+type Clicker = browser | nobody | page
 
-// Once a finger has slid, or has had company, the browser must add no click of its own.
-var overrules_browser = false
+var clicker = Clicker.browser
 
-pub fn listen() {
-  window.on_pointerdown(event => land(event), capture: true)
-  window.on_pointermove(event => follow(event), capture: true)
-  window.on_pointercancel(event => _ = @tapping.swap_remove(event.pointer_id), capture: true)
-  window.on_pointerup(event => lift(event), capture: true)
-  window.on_touchend(
-    event => if @overrules_browser and event.cancelable { event.prevent_default() },
-    capture: true,
-  )
-}
-
-fn land(event: browser.PointerEvent) {
+// A finger whose press is ignored makes no tap, but it still overlaps the others.
+pub fn land(event: browser.PointerEvent, is_ignored: Bool) {
   if event.pointer_type != "touch" { return }
-  @is_crowded = not event.is_primary
-  @overrules_browser = @is_crowded
-  if double_clicks.ignores(event.pointer_id) { return }
+  @clicker = if event.is_primary { :browser } else { :page }
+  if is_ignored { return }
   target = event.target_element?.closest(tappable) else return
   @tapping[event.pointer_id] = Finger { target, x: event.client_x, y: event.client_y }
 }
 
-fn follow(event: browser.PointerEvent) {
+pub fn follow(event: browser.PointerEvent) {
   finger = @tapping.get(event.pointer_id) else return
   if finger.has_slid(event.client_x, event.client_y) {
     _ = @tapping.swap_remove(event.pointer_id)
-    @overrules_browser = true
+    if @clicker == :browser { @clicker = :nobody }
   }
 }
 
-fn lift(event: browser.PointerEvent) {
+pub fn lift(event: browser.PointerEvent) {
   follow(event)
   finger = @tapping.swap_remove(event.pointer_id) else return
-  if @is_crowded { click(finger.target) }
+  if @clicker == :page { click(finger.target) }
+}
+
+pub fn cancel(event: browser.PointerEvent) { _ = @tapping.swap_remove(event.pointer_id) }
+
+pub fn stop_unwanted_click(touch_end: browser.TouchEvent) {
+  if @clicker != :browser and touch_end.cancelable { touch_end.prevent_default() }
 }
 
 // The browser also gives a control the fingers that land just beside it.
@@ -71,6 +65,8 @@ fn click(target: Element) {
     return
   }
 
+  // An element's own `click` has to be awaited, and uses the Navigation port. `click_match` needs
+  // neither, but takes a selector and an index. A control that has gone has no index.
   index =
     document.query_selector_all(tappable).find_where(it => it.is_same_node(target)) else return
   if not target.matches("dialog") { target.focus(focus_visible: false, prevent_scroll: true) }

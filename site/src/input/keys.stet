@@ -1,8 +1,8 @@
 // The keyboard. Space holds him still, and so does Enter on the button. The rest are shortcuts.
 import browser
 import widgets/shortcuts
-import ./commands { tooth_keys, toolbar_keys }
-import ./game
+import ../commands { tooth_keys, toolbar_keys }
+import ../game
 
 var listener = shortcuts.Listener()
 
@@ -28,11 +28,7 @@ fn run_shortcut(event: KeyEvent) {
   if @listener.press(event, tooth_keys + toolbar_keys) is some(chosen) { commands.perform(chosen) }
 }
 
-// A key that's held down would press any button that got the focus meanwhile. This listens on the
-// window, since no handler on the page hears the keys in a dialog.
-pub fn ignore_repeats() {
-  window.on_keydown(
-    event => if event.repeat and event.key is " " | "Enter" { event.prevent_default() },
-    capture: true,
-  )
+// A key that's held down would press any button that got the focus meanwhile.
+pub fn stop_repeat(event: browser.KeyboardEvent) {
+  if event.repeat and event.key is " " | "Enter" { event.prevent_default() }
 }
