@@ -2,7 +2,6 @@
 import widgets/dialog
 import widgets/shortcuts
 import ./commands
-import ./input/double_clicks
 import ./game
 import ./rules/bill { tea_price }
 import ./words { money }
@@ -14,10 +13,7 @@ pub fn open() {
   @is_open = true
 }
 
-fn close() {
-  @is_open = false
-  double_clicks.guard_spot()
-}
+fn close() { @is_open = false }
 
 pub view Help() {
   if not @is_open { return }

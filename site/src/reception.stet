@@ -1,7 +1,6 @@
 // Choosing an appointment, and what's on offer when one is over.
 import widgets/dialog
 import widgets/tabs
-import ./input/double_clicks
 import ./game
 import ./rules/appointments { Appointment }
 import ./words { money }
@@ -18,7 +17,6 @@ pub action book(appointment: Appointment) {
       accept: "Leave",
       decline: "Stay",
     )
-    double_clicks.guard_spot()
     if not is_sure { return }
   }
 
@@ -59,11 +57,11 @@ pub view Farewell() {
 pub view NextSteps() {
   // These buttons are below the bill, which on a phone is a long way from the picture.
   fn return_to_chair(appointment: Appointment) {
-    double_clicks.guard_spot()
     book(appointment)
     Window.scroll_into_view("appointments")
   }
 
+  // input/double_clicks.stet knows these by their class.
   <div class="next-steps">
     if game.appointment.next is some(next) {
       <button class="primary" on.click={return_to_chair(next)}>"Next appointment"</button>

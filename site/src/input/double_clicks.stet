@@ -2,14 +2,19 @@
 // whatever is there instead. This stops that press at the window, before any control hears it.
 import browser
 
-const guarded_time = 500ms
-const guarded_pixels = 40.0
+// What a click can take away: any dialog, and the buttons that start the next visit.
+const covers = "dialog[open], .next-steps"
 
-data Click { x: F64, y: F64, time: MonotonicTime }
+const double_click_time = 500ms
+const double_click_pixels = 40.0
 
-// This is none if a key has been pressed since.
+data Click { cover: Element, x: F64, y: F64, time: MonotonicTime }
+
+// This is the latest click, if it was on a cover and no key has been pressed since.
 var latest: Click? = none
-var guarded = List<Click>()
+
+// The recent clicks that took their cover away.
+var uncovering = List<Click>()
 
 // The pointers that are down, but whose presses don't count.
 var ignored = Set<Int>()
@@ -17,17 +22,13 @@ var ignored = Set<Int>()
 // The browser follows a pointer's own events with a mousedown, which moves the focus, and a click.
 var ignores_mouse_events = false
 
-// Call this on closing a dialog or the like. It does nothing if a key did that.
-pub fn guard_spot() {
-  if @latest is some(click) { @guarded.push(click) }
-}
-
 pub fn ignores(pointer_id: Int) -> Bool { @ignored.has(pointer_id) }
 
 pub fn hear_press(event: browser.PointerEvent) {
+  note_uncovering()
   now = Clock.monotonic()
-  @guarded.retain(click => now - click.time < guarded_time)
-  @ignores_mouse_events = @guarded.any(click => click.distance_to(event) <= guarded_pixels)
+  @uncovering.retain(click => now - click.time < double_click_time)
+  @ignores_mouse_events = @uncovering.any(click => click.distance_to(event) <= double_click_pixels)
   if @ignores_mouse_events {
     _ = @ignored.add(event.pointer_id)
     event.stop_propagation()
@@ -38,12 +39,9 @@ pub fn hear_press(event: browser.PointerEvent) {
 }
 
 pub fn hear_end(event: browser.PointerEvent) {
+  note_uncovering()
   @ignores_mouse_events = @ignored.swap_remove(event.pointer_id)
-  if @ignores_mouse_events {
-    event.stop_propagation()
-  } else {
-    @latest = Click { x: event.client_x, y: event.client_y, time: Clock.monotonic() }
-  }
+  if @ignores_mouse_events { event.stop_propagation() } else { @latest = Click.on_cover(event) }
 }
 
 pub fn hear_mouse_event(event: MouseEvent) {
@@ -54,8 +52,24 @@ pub fn hear_mouse_event(event: MouseEvent) {
   }
 }
 
+// If the cover goes after this, it's the key that took it away, and not the click.
 pub fn hear_key(event: browser.KeyboardEvent) {
-  if not event.repeat { @latest = none }
+  if event.repeat { return }
+  note_uncovering()
+  @latest = none
+}
+
+// A click is heard here before it has done anything, so it's judged at the next event.
+fn note_uncovering() {
+  click = @latest else return
+  if click.cover.is_connected and click.cover.matches(covers) { return }
+  @uncovering.push(click)
+  @latest = none
+}
+
+fn Click.on_cover(event: browser.PointerEvent) -> Click? {
+  cover = try event.target_element?.closest(covers)
+  Click { cover, x: event.client_x, y: event.client_y, time: Clock.monotonic() }
 }
 
 fn Click.distance_to(self, event: browser.PointerEvent) -> F64 {

@@ -222,3 +222,26 @@ test "a press that's left out neither keeps up a hold nor pauses it" {
   tab.key_up("space")
   expect standing(tab) == ["Hold still", "0%", "£32"]
 }
+
+test "a click that leaves the dialog open doesn't count as closing it, when a key then does" {
+  set_time_limit(120s)
+  tab = open_game(size: (1280, 720))
+  tab.press("?")
+  wait(300ms)
+  spot = middle(tab, css("dialog[open]"))  // The picture is behind this.
+  click_at(tab, :mouse, spot)
+  tab.press("escape")
+  press_at(tab, :mouse, spot)
+  expect standing(tab) == ["Let go to flinch", "0%", "£0"]
+}
+
+test "a key between the halves of a double click doesn't let the second through" {
+  set_time_limit(120s)
+  tab = open_game(size: (1280, 720))
+  ask_to_leave_at_four_seconds(tab)
+  spot = middle(tab, "Stay")
+  click_at(tab, :mouse, spot)
+  tab.press("m")
+  click_at(tab, :mouse, spot)
+  expect standing(tab) == ["Paused. Hold to go on", "71%", "£0"]
+}
