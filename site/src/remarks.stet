@@ -1,5 +1,6 @@
 // What Dr. Plover says. It's also how the game is taught.
 import ./rules/appointments { Appointment, Verdict }
+import ./rules/headline { Headline }
 import ./rules/objects { Object }
 import ./rules/teeth { Treatment }
 import ./scene { Flinch, Scene }
@@ -45,11 +46,14 @@ fn reaction(flinch: Flinch) -> Text {
     return "Good grief! Next time, let it out before it gets to 100%."
   }
 
-  if outcome.broken.max_by(object => object.price) is some(dearest) { return lament(dearest) }
-  if outcome.scattered != [] { return "Those were in alphabetical order." }
-  if outcome.lamp == :spun_away { return "How nice for the ceiling." }
-  if outcome.fetched.first() is some(tool) { return "My {tool.label}! How very thoughtful." }
-  if outcome.lamp == :spun_back { "Ah, there you are." } else { "Nothing but air. Good boy." }
+  match Headline(outcome) {
+    :breakage(_) => lament(outcome.broken.sorted_by(object => -object.price)[0])  // The dearest.
+    :scattered => "Those were in alphabetical order."
+    :lamp_away => "How nice for the ceiling."
+    :fetch(tools) => "My {tools[0].label}! How very thoughtful."
+    :lamp_back => "Ah, there you are."
+    :clear => "Nothing but air. Good boy."
+  }
 }
 
 table greeting(appointment: Appointment) -> Str {

@@ -1,4 +1,4 @@
-// The most important thing that a flinch would do. The gauge's words and the guide both go by this.
+// The most important thing that a flinch does. The gauge, the guide and her remarks all go by this.
 import ./room { Outcome }
 import ./tools { Tool }
 
