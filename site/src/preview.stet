@@ -51,7 +51,7 @@ view Band(stretch: Stretch) {
     style.width="{percent(stretch.from, stretch.to)}%"
     style.background-color={pen.color_of(@rating)}
   >
-    <span>{words.stretch(stretch.headline)}</span>
+    <span>{words.in_brief(stretch.headline)}</span>
   </div>
 }
 

@@ -22,8 +22,8 @@ pub fn forecast(outcome: Outcome) -> Text {
   }
 }
 
-// The same in brief, for the ribbon.
-pub fn stretch(headline: Headline) -> Text {
+// The same in brief, for the labels on the ribbon and in the picture.
+pub fn in_brief(headline: Headline) -> Text {
   match headline {
     :breakage(price) => money(price)
     :scattered => "tools!"
@@ -33,6 +33,9 @@ pub fn stretch(headline: Headline) -> Text {
     :clear => ""
   }
 }
+
+// The label for the tool that an outburst makes her throw.
+pub fn thrown(tool: Tool) -> Text { "{tool.label}!" }
 
 fn names(tools: [Tool]) -> Text { tools.map(tool => tool.label).join(" and ") }
 

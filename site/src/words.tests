@@ -20,5 +20,5 @@ test countdown {
   :all_done    => "All done. Let go when it's clear"
 }
 
-expect stretch(:fetch([:brush, :drill])) == "brush and drill" and stretch(:lamp_back) == "lamp"
+expect in_brief(:fetch([:brush, :drill])) == "brush and drill" and in_brief(:lamp_back) == "lamp"
 expect [Milestone.last_tooth, :outburst(none)].map(milestone) == ["Last tooth", "Outburst"]

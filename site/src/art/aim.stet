@@ -1,9 +1,11 @@
 // What letting go would do, and what the last flinch did.
 import math { tau }
+import ../rules/headline { Headline }
 import ../rules/lash { Lash }
 import ../rules/room { Fixture, Outcome }
 import ../rules/tools
 import ../scene { Scene }
+import ../words
 import ./labels { Label }
 import ./motion { Point, angle_of, ease_out, tail_root }
 import ./pen { Pen, cream, green, ink, red }
@@ -17,45 +19,42 @@ const dentist_radius = 40
 
 const aftermath_rise = 30.0
 
+// Each thing gets the words that it would have if it were all that the lash hit.
 fn marks_for(lash: Lash, outcome: Outcome) -> List<Mark> {
-  var marks = outcome.broken.map(object => Mark {
-    center: Point(object.x, object.y),
-    radius: object.radius,
-    label: "£{object.price}",
-    color: red,
-  })
-
+  var marks = outcome.broken.map(
+    object => Mark(Point(object.x, object.y), object.radius, :breakage(object.price))
+  )
   for tool in outcome.fetched {
-    marks.push(Mark {
-      center: Point(tool.x, tool.y),
-      radius: tools.radius,
-      label: tool.label,
-      color: green,
-    })
+    marks.push(Mark(Point(tool.x, tool.y), tools.radius, :fetch([tool])))
   }
 
   if outcome.scattered.first() is some(tool) {
     // If the tray isn't hit, it's an outburst that makes her throw the tool in her wing.
     marks.push(
       if lash.hits(Fixture.tray.spot()) {
-        fixture_mark(:tray, "tools!", red)
+        fixture_mark(:tray, :scattered)
       } else {
-        Mark { center: dentist, radius: dentist_radius, label: "{tool.label}!", color: red }
+        Mark { center: dentist, radius: dentist_radius, label: words.thrown(tool), color: red }
       }
     )
   }
 
   match outcome.lamp {
-    :spun_away => marks.push(fixture_mark(:lamp, "lamp!", red))
-    :spun_back => marks.push(fixture_mark(:lamp, "lamp", green))
+    :spun_away => marks.push(fixture_mark(:lamp, :lamp_away))
+    :spun_back => marks.push(fixture_mark(:lamp, :lamp_back))
     :untouched => {}
   }
 
   marks
 }
 
-fn fixture_mark(fixture: Fixture, label: Str, color: Str) -> Mark {
-  Mark { center: Point(fixture.x, fixture.y), radius: fixture.radius, label, color }
+fn Mark.new(center: Point, radius: Int, headline: Headline) -> Mark {
+  color = if headline.rating() == :harmful { red } else { green }
+  Mark { center, radius, label: words.in_brief(headline), color }
+}
+
+fn fixture_mark(fixture: Fixture, headline: Headline) -> Mark {
+  Mark(Point(fixture.x, fixture.y), fixture.radius, headline)
 }
 
 fn wedge(lash: Lash) -> Text {
@@ -99,53 +98,49 @@ pub fn draw_marks(pen: Pen, scene: Scene) {
     )
   }
 
-  for index, label in labels_over(marks, max(26.0, pen.least_text)) {
+  for label in labels_for(marks, :over_ring, max(26.0, pen.least_text)) {
     pen.write(
       label.text,
       label.center.x,
       label.center.y,
       label.size,
       color: cream,
-      halo: marks[index].color,
+      halo: label.color,
     )
   }
 
   if scene.visit.is_pinch_near() { draw_pinch_warning(pen, scene.now()) }
 }
 
-fn labels_over(marks: [Mark], size: F64) -> List<Label> {
-  claim result.size == marks.size
+// A label sits over its ring during a hold, and after the flinch it floats up from what was hit.
+type Placing = over_ring | floated_up
+
+fn labels_for(marks: [Mark], placing: Placing, size: F64) -> List<Label> {
+  claim result.size == marks.size  // However crowded they are, none is left out.
 
   labels.arrange(marks.map(mark => Label {
     text: mark.label,
+    color: mark.color,
     subject: mark.center,
-    center: Point {
-      x: mark.center.x,
-      y: max(mark.center.y - F64(mark.radius) - 1.0, size) - size / 2.0,
-    },
+    center: Point { x: mark.center.x, y: mark.label_y(placing, size) },
     size,
   }))
 }
 
-fn labels_on(marks: [Mark], size: F64) -> List<Label> {
-  claim result.size == marks.size
-
-  labels.arrange(marks.map(mark => Label {
-    text: mark.label,
-    subject: mark.center,
-    center: mark.center.plus(0, -aftermath_rise),
-    size,
-  }))
+fn Mark.label_y(self, placing: Placing, size: F64) -> F64 {
+  match placing {
+    :over_ring => max(@center.y - F64(@radius) - 1.0, size) - size / 2.0
+    :floated_up => @center.y - aftermath_rise
+  }
 }
 
 // The labels float up from what was hit, and fade.
 fn draw_aftermath(pen: Pen, marks: [Mark], time: F64) {
   if time > 1.4 { return }
   still_to_rise = aftermath_rise * (1.0 - ease_out(time, 0.8))
-  for index, label in labels_on(marks, max(36.0, pen.least_text)) {
-    color = marks[index].color
+  for label in labels_for(marks, :floated_up, max(36.0, pen.least_text)) {
     pen.at(label.center.x, label.center.y + still_to_rise, opacity: (1.4 - time) / 0.4, () => {
-      pen.write(label.text, 0, 0, label.size, color: color, halo: cream)
+      pen.write(label.text, 0, 0, label.size, color: label.color, halo: cream)
     })
   }
 }

@@ -137,10 +137,10 @@ test "however large the labels, each stays by its thing, in the picture and clea
     lash = Lash { bearing, force }
     var surgery = Room(Object.all, [:brush], has_light: true)
     marks = marks_for(lash, surgery.strike(lash, in_use: :brush))
-    for placed in [labels_over(marks, size), labels_on(marks, size)] {
+    for placed in Placing.all.map(placing => labels_for(marks, placing, size)) {
       for index, label in placed {
         half = 0.3 * size * F64(label.text.char_count())
-        expect label.text == marks[index].label
+        expect label.text == marks[index].label and label.color == marks[index].color
         expect label.center.distance_to(marks[index].center)
           <= F64(marks[index].radius) + 2.5 * size
         expect half <= label.center.x <= 1200.0 - half

@@ -3,7 +3,7 @@ import ./backdrop
 import ./motion { Point }
 
 // `subject` is the middle of the thing that it's about.
-pub data Label { text: Text, subject: Point, center: Point, size: F64 }
+pub data Label { text: Text, color: Text, subject: Point, center: Point, size: F64 }
 
 // The places round a label's subject, in halves of its size, from the nearest to the farthest.
 const nudges = List
