@@ -1,12 +1,12 @@
 // The one button, and the other ways to press it.
 import ./game
 import ./gauge { Gauge }
+import ./guide_view { GuideView }
 import ./input/keys
-import ./preview { Preview }
 
 pub view Controls() {
   <div class="controls">
-    <Preview/>
+    <GuideView/>
     <HoldArea>
       <button
         id="hold"

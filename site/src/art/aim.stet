@@ -10,8 +10,8 @@ import ./labels { Label }
 import ./motion { Point, angle_of, ease_out, tail_root }
 import ./pen { Pen, cream, green, ink, red }
 
-// One thing in a lash's way.
-data Mark { center: Point, radius: Int, label: Text, color: Text }
+// One thing in a lash's way, which gets a ring and a label.
+data Target { center: Point, radius: Int, label: Text, color: Text }
 
 // This is the middle of Dr. Plover's coat. She leans a little to each side of it.
 const dentist = Point(462, 432)
@@ -20,41 +20,41 @@ const dentist_radius = 40
 const aftermath_rise = 30.0
 
 // Each thing gets the words that it would have if it were all that the lash hit.
-fn marks_for(lash: Lash, outcome: Outcome) -> List<Mark> {
-  var marks = outcome.broken.map(
-    object => Mark(Point(object.x, object.y), object.radius, :breakage(object.price))
+fn targets_for(lash: Lash, outcome: Outcome) -> List<Target> {
+  var targets = outcome.broken.map(
+    object => Target(Point(object.x, object.y), object.radius, :breakage(object.price))
   )
   for tool in outcome.fetched {
-    marks.push(Mark(Point(tool.x, tool.y), tools.radius, :fetch([tool])))
+    targets.push(Target(Point(tool.x, tool.y), tools.radius, :fetch([tool])))
   }
 
   if outcome.scattered.first() is some(tool) {
     // If the tray isn't hit, it's an outburst that makes her throw the tool in her wing.
-    marks.push(
+    targets.push(
       if lash.hits(Fixture.tray.spot()) {
-        fixture_mark(:tray, :scattered)
+        fixture_target(:tray, :scattered)
       } else {
-        Mark { center: dentist, radius: dentist_radius, label: words.thrown(tool), color: red }
+        Target { center: dentist, radius: dentist_radius, label: words.thrown(tool), color: red }
       }
     )
   }
 
   match outcome.lamp {
-    :spun_away => marks.push(fixture_mark(:lamp, :lamp_away))
-    :spun_back => marks.push(fixture_mark(:lamp, :lamp_back))
+    :spun_away => targets.push(fixture_target(:lamp, :lamp_away))
+    :spun_back => targets.push(fixture_target(:lamp, :lamp_back))
     :untouched => {}
   }
 
-  marks
+  targets
 }
 
-fn Mark.new(center: Point, radius: Int, headline: Headline) -> Mark {
+fn Target.new(center: Point, radius: Int, headline: Headline) -> Target {
   color = if headline.rating() == :harmful { red } else { green }
-  Mark { center, radius, label: words.in_brief(headline), color }
+  Target { center, radius, label: words.in_brief(headline), color }
 }
 
-fn fixture_mark(fixture: Fixture, headline: Headline) -> Mark {
-  Mark(Point(fixture.x, fixture.y), fixture.radius, headline)
+fn fixture_target(fixture: Fixture, headline: Headline) -> Target {
+  Target(Point(fixture.x, fixture.y), fixture.radius, headline)
 }
 
 fn wedge(lash: Lash) -> Text {
@@ -82,23 +82,23 @@ pub fn draw_wedge(pen: Pen, scene: Scene) {
   }
 }
 
-pub fn draw_marks(pen: Pen, scene: Scene) {
+pub fn draw_targets(pen: Pen, scene: Scene) {
   if scene.last_flinch is some(flinch) {
-    draw_aftermath(pen, marks_for(flinch.lash, flinch.outcome), scene.since(:flinched))
+    draw_aftermath(pen, targets_for(flinch.lash, flinch.outcome), scene.since(:flinched))
   }
 
   outcome = scene.visit.forecast() else return
-  marks = marks_for(scene.visit.pent_up(), outcome)
-  for mark in marks {
-    radius = F64(mark.radius) + 6.0
+  targets = targets_for(scene.visit.pent_up(), outcome)
+  for target in targets {
+    radius = F64(target.radius) + 6.0
     pen.line(
-      "M{mark.center.plus(0, -radius).xy()} a{radius} {radius} 0 1 0 0.1 0",
-      color: mark.color,
+      "M{target.center.plus(0, -radius).xy()} a{radius} {radius} 0 1 0 0.1 0",
+      color: target.color,
       width: 4,
     )
   }
 
-  for label in labels_for(marks, :over_ring, max(26.0, pen.least_text)) {
+  for label in labels_for(targets, :over_ring, max(26.0, pen.least_text)) {
     pen.write(
       label.text,
       label.center.x,
@@ -115,19 +115,19 @@ pub fn draw_marks(pen: Pen, scene: Scene) {
 // A label sits over its ring during a hold, and after the flinch it floats up from what was hit.
 type Placing = over_ring | floated_up
 
-fn labels_for(marks: [Mark], placing: Placing, size: F64) -> List<Label> {
-  claim result.size == marks.size  // However crowded they are, none is left out.
+fn labels_for(targets: [Target], placing: Placing, size: F64) -> List<Label> {
+  claim result.size == targets.size  // However crowded they are, none is left out.
 
-  labels.arrange(marks.map(mark => Label {
-    text: mark.label,
-    color: mark.color,
-    subject: mark.center,
-    center: Point { x: mark.center.x, y: mark.label_y(placing, size) },
+  labels.arrange(targets.map(target => Label {
+    text: target.label,
+    color: target.color,
+    subject: target.center,
+    center: Point { x: target.center.x, y: target.label_y(placing, size) },
     size,
   }))
 }
 
-fn Mark.label_y(self, placing: Placing, size: F64) -> F64 {
+fn Target.label_y(self, placing: Placing, size: F64) -> F64 {
   match placing {
     :over_ring => max(@center.y - F64(@radius) - 1.0, size) - size / 2.0
     :floated_up => @center.y - aftermath_rise
@@ -135,10 +135,10 @@ fn Mark.label_y(self, placing: Placing, size: F64) -> F64 {
 }
 
 // The labels float up from what was hit, and fade.
-fn draw_aftermath(pen: Pen, marks: [Mark], time: F64) {
+fn draw_aftermath(pen: Pen, targets: [Target], time: F64) {
   if time > 1.4 { return }
   still_to_rise = aftermath_rise * (1.0 - ease_out(time, 0.8))
-  for label in labels_for(marks, :floated_up, max(36.0, pen.least_text)) {
+  for label in labels_for(targets, :floated_up, max(36.0, pen.least_text)) {
     pen.at(label.center.x, label.center.y + still_to_rise, opacity: (1.4 - time) / 0.4, () => {
       pen.write(label.text, 0, 0, label.size, color: label.color, halo: cream)
     })

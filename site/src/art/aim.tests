@@ -75,7 +75,7 @@ test "the wedge covers just the points that the lash hits" (bearing: Bearing, fo
 }
 
 // Each thing that can be hit: where it's drawn, how large, and where the rules think that it is.
-fn targets() -> List<(Int, Int, Int, Spot)> {
+fn hittable_things() -> List<(Int, Int, Int, Spot)> {
   Object.all.map(object => (object.x, object.y, object.radius, object.spot()))
     + Tool.all.map(tool => (tool.x, tool.y, tools.radius, tool.spot()))
     + Fixture.all.map(fixture => (fixture.x, fixture.y, fixture.radius, fixture.spot()))
@@ -83,7 +83,7 @@ fn targets() -> List<(Int, Int, Int, Spot)> {
 
 test "all that the wedge touches is hit, and nothing else" {
   force = each(List.filled_by(41, step => 250 * step) + [9999])
-  everything = targets()
+  everything = hittable_things()
   for bearing in -180..=1320 by 3 {
     lash = Lash { bearing, force }
     drawn = read_slice(wedge(lash))
@@ -94,32 +94,32 @@ test "all that the wedge touches is hit, and nothing else" {
   }
 }
 
-fn describe(mark: Mark) -> Text {
-  "{mark.label} at {mark.center.xy()}, {if mark.color == red { "bad" } else { "good" }}"
+fn describe(target: Target) -> Text {
+  "{target.label} at {target.center.xy()}, {if target.color == red { "bad" } else { "good" }}"
 }
 
-test "each thing in the way is marked where it is, as good or bad" {
+test "each thing in the way is ringed where it is, as good or bad" {
   at_the_tray = Lash { bearing: 1290, force: 5000 }
   harm = Outcome { broken: [:vase, :fern], scattered: [:brush], lamp: :spun_away }
-  expect marks_for(at_the_tray, harm).map(describe) == [
+  expect targets_for(at_the_tray, harm).map(describe) == [
     "£120 at 1052.0 162.0, bad",
     "£18 at 1010.0 640.0, bad",
     "tools! at 436.0 296.0, bad",
     "lamp! at 520.0 122.0, bad",
   ]
-  expect marks_for(at_the_tray, Outcome { fetched: [:drill], lamp: :spun_back }).map(describe)
+  expect targets_for(at_the_tray, Outcome { fetched: [:drill], lamp: :spun_back }).map(describe)
     == ["drill at 985.0 372.0, good", "lamp at 520.0 122.0, good"]
-  expect marks_for(at_the_tray, Outcome {}) == []
+  expect targets_for(at_the_tray, Outcome {}) == []
 }
 
-test "an outburst that only makes her throw her tool marks her, and not the tray" {
+test "an outburst that only makes her throw her tool rings her, and not the tray" {
   (bearing, expected) =
     each((200, "brush! at 462.0 432.0, bad"), (1290, "tools! at 436.0 296.0, bad"))
   lash = Lash { bearing, force: 10_000 }
 
   // With just the one tool, she loses the same whether or not the tray is hit.
   var surgery = Room([], [:brush], has_light: true)
-  expect marks_for(lash, Outcome { scattered: surgery.strike(lash, in_use: :brush).scattered })
+  expect targets_for(lash, Outcome { scattered: surgery.strike(lash, in_use: :brush).scattered })
       .map(describe)
     == [expected]
 }
@@ -136,13 +136,13 @@ test "however large the labels, each stays by its thing, in the picture and clea
   for bearing in -180..=1320 by 10 {
     lash = Lash { bearing, force }
     var surgery = Room(Object.all, [:brush], has_light: true)
-    marks = marks_for(lash, surgery.strike(lash, in_use: :brush))
-    for placed in Placing.all.map(placing => labels_for(marks, placing, size)) {
+    targets = targets_for(lash, surgery.strike(lash, in_use: :brush))
+    for placed in Placing.all.map(placing => labels_for(targets, placing, size)) {
       for index, label in placed {
         half = 0.3 * size * F64(label.text.char_count())
-        expect label.text == marks[index].label and label.color == marks[index].color
-        expect label.center.distance_to(marks[index].center)
-          <= F64(marks[index].radius) + 2.5 * size
+        expect label.text == targets[index].label and label.color == targets[index].color
+        expect label.center.distance_to(targets[index].center)
+          <= F64(targets[index].radius) + 2.5 * size
         expect half <= label.center.x <= 1200.0 - half
           and 0.5 * size <= label.center.y <= 720.0 - 0.5 * size
         for other in placed[..index] {

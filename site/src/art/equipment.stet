@@ -90,9 +90,9 @@ fn draw_loose_tool(pen: Pen, scene: Scene, tool: Tool, swing: F64) {
   nearness = if scene.visit.room.in_reach.has(tool) { flown } else { 1.0 - flown }
   peg = Point(tool.x, tool.y)
   if nearness == 0.0 { draw_peg(pen, scene, tool) }
-  spot = peg.toward(tray.plus(swing + 18.0 * F64(Int(tool) - 2), -4), nearness)
+  place = peg.toward(tray.plus(swing + 18.0 * F64(Int(tool) - 2), -4), nearness)
   hop = 320.0 * nearness * (1.0 - nearness)
-  pen.at(spot.x, spot.y - hop, turn: mix(1.125 * tau, 0.25 * tau, nearness), () => {
+  pen.at(place.x, place.y - hop, turn: mix(1.125 * tau, 0.25 * tau, nearness), () => {
     pen.at(-28, 0, () => draw_tool(pen, tool, length: 56))
   })
 }

@@ -97,8 +97,8 @@ fn draw_gleam(pen: Pen, scene: Scene, position: Int, smile: F64) {
   }
 
   if time >= 0.7 { return }
-  spot = root_of(position, smile).plus(9, if is_upper(position) { 18.0 } else { -14.0 })
-  pen.at(spot.x, spot.y, turn: time * 2.0, scale: (time / 0.7 * pi).sin(), () => {
+  place = root_of(position, smile).plus(9, if is_upper(position) { 18.0 } else { -14.0 })
+  pen.at(place.x, place.y, turn: time * 2.0, scale: (time / 0.7 * pi).sin(), () => {
     pen.shape("M0 -22 Q3 -3 22 0 Q3 3 0 22 Q-3 3 -22 0 Q-3 -3 0 -22 Z", "#fff3a8")
   })
 }

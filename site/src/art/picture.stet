@@ -52,5 +52,5 @@ fn draw_layers(pen: Pen, scene: Scene, ahead: Outlook?) {
   body.draw_tail(pen, scene)
   equipment.draw_light(pen, scene)
   if ahead is some(outlook) { trail.draw(pen, outlook) }
-  aim.draw_marks(pen, scene)
+  aim.draw_targets(pen, scene)
 }

@@ -20,9 +20,9 @@ pub fn draw(pen: Pen, scene: Scene) {
 
   // With no tool, it's her neck that has to stretch to the tooth.
   tool = equipment.tool_in_wing(scene)
-  target = work_point(scene)
-  stretch = if tool is none and target is not none { scene.lean } else { 0.0 }
-  face = feet.plus(-12, -100).toward((target else feet).plus(54, -4), stretch)
+  work_site = work_point(scene)
+  stretch = if tool is none and work_site is not none { scene.lean } else { 0.0 }
+  face = feet.plus(-12, -100).toward((work_site else feet).plus(54, -4), stretch)
   pen.tube(
     "M{feet.plus(-6, -78).xy()} Q{face.plus(60.0 * stretch, -50.0 * stretch).xy()} {face.xy()}",
     breast,
@@ -32,7 +32,7 @@ pub fn draw(pen: Pen, scene: Scene) {
 
   wingtip = feet.plus(-40, -46)
   if tool is some(held) {
-    tip = wingtip.plus(-46, -26).toward(target else wingtip, scene.lean)
+    tip = wingtip.plus(-46, -26).toward(work_site else wingtip, scene.lean)
     pen.at(
       tip.x,
       tip.y,
@@ -46,8 +46,8 @@ pub fn draw(pen: Pen, scene: Scene) {
     feet.y,
     () => pen.shape("M10 -66 Q-8 -70 -16 -56 L-46 -50 Q-16 -22 12 -42 Z", feathers),
   )
-  if scene.visit.is_dentist_working() and target is some(spot) {
-    draw_spray(pen, spot, scene.now())
+  if scene.visit.is_dentist_working() and work_site is some(place) {
+    draw_spray(pen, place, scene.now())
   }
 }
 
@@ -78,8 +78,8 @@ fn draw_head(pen: Pen, is_startled: Bool) {
 fn draw_spray(pen: Pen, from: Point, now: F64) {
   for speck in 0..7 {
     age = (now * 2.5 + scatter(speck + 1)) % 1.0
-    spot = from.along(F64(speck) * 0.9, 12.0 + 34.0 * age)
-    pen.circle(spot.x, spot.y, 4.5 * (1.0 - age), "#d8f2ff", outlined: false)
+    place = from.along(F64(speck) * 0.9, 12.0 + 34.0 * age)
+    pen.circle(place.x, place.y, 4.5 * (1.0 - age), "#d8f2ff", outlined: false)
   }
 }
 

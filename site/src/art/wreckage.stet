@@ -20,8 +20,8 @@ pub fn draw(pen: Pen, scene: Scene) {
     if time < fall_seconds {
       draw_fall(pen, object, time / fall_seconds)
     } else {
-      spot = landing_place(object)
-      pen.at(spot.x, spot.y, () => draw_pieces(pen, object, time - fall_seconds))
+      place = landing_place(object)
+      pen.at(place.x, place.y, () => draw_pieces(pen, object, time - fall_seconds))
     }
   }
 }
@@ -35,10 +35,10 @@ fn landing_place(object: Object) -> Point {
 
 // It hops up as it's hit, and tumbles on the way down.
 fn draw_fall(pen: Pen, object: Object, share: F64) {
-  spot = Point(object.x, object.y).toward(landing_place(object), share * share)
+  place = Point(object.x, object.y).toward(landing_place(object), share * share)
   hop = 260.0 * share * (1.0 - share)
   spin = if Int(object) % 2 == 0 { 4.0 } else { -3.0 }
-  pen.at(spot.x, spot.y - hop, turn: spin * share, () => ornaments.draw(pen, object, 0))
+  pen.at(place.x, place.y - hop, turn: spin * share, () => ornaments.draw(pen, object, 0))
 }
 
 fn draw_pieces(pen: Pen, object: Object, time: F64) {

@@ -4,31 +4,31 @@ import ../wobble { Wobble }
 
 with test_tabs, Wobble = PlainWobble {}
 
-// In pixels, from the window's top left corner.
-data Spot { x: F64, y: F64 }
+// It's measured from the window's top left corner.
+data Pixel { x: F64, y: F64 }
 
-fn middle(tab: BrowserTab, target: Str) -> Spot {
+fn middle(tab: BrowserTab, target: Str) -> Pixel {
   box = tab.bounding_box(target)
-  Spot { x: (box.x + box.width / 2.0).round(), y: (box.y + box.height / 2.0).round() }
+  Pixel { x: (box.x + box.width / 2.0).round(), y: (box.y + box.height / 2.0).round() }
 }
 
-// This lands on whatever is at that spot by now.
-fn press_at(tab: BrowserTab, device: Device, spot: Spot) {
+// This lands on whatever is at that pixel by now.
+fn press_at(tab: BrowserTab, device: Device, pixel: Pixel) {
   front = css(if tab.count(css("dialog[open]")) > 0 { "dialog[open]" } else { "html" })
   box = tab.bounding_box(front)
-  press(tab, device, target: front, x: spot.x - box.x, y: spot.y - box.y)
+  press(tab, device, target: front, x: pixel.x - box.x, y: pixel.y - box.y)
 }
 
-fn click_at(tab: BrowserTab, device: Device, spot: Spot) {
-  press_at(tab, device, spot)
+fn click_at(tab: BrowserTab, device: Device, pixel: Pixel) {
+  press_at(tab, device, pixel)
   release(tab, device)
 }
 
 fn double_click(tab: BrowserTab, device: Device, target: Str) {
-  spot = middle(tab, target)
-  click_at(tab, device, spot)
+  pixel = middle(tab, target)
+  click_at(tab, device, pixel)
   wait(100ms)
-  click_at(tab, device, spot)
+  click_at(tab, device, pixel)
 }
 
 fn ask_to_leave_at_four_seconds(tab: BrowserTab) {
@@ -77,10 +77,10 @@ test "a press 0.6 s after the click on Leave starts a hold" {
   set_time_limit(120s)
   tab = open_game(size: (1280, 720))
   ask_to_leave_at_four_seconds(tab)
-  spot = middle(tab, "Leave")
-  click_at(tab, :mouse, spot)
+  pixel = middle(tab, "Leave")
+  click_at(tab, :mouse, pixel)
   wait(600ms)
-  press_at(tab, :mouse, spot)
+  press_at(tab, :mouse, pixel)
   expect standing(tab) == ["Let go to flinch", "0%", "£0"]
 }
 
@@ -97,19 +97,19 @@ test "a double click on Next appointment begins the toffee cart at rest" {
 // Everything that the page shows, and which control has the focus.
 fn seen(tab: BrowserTab) -> (Text, List<Text>) { (tab.screen(), tab.texts(css(":focus"))) }
 
-// Clicks the spot, and then presses it twice more, the last time for longer than the half second.
-fn expect_only_one_click(tab: BrowserTab, device: Device, spot: Spot) {
-  click_at(tab, device, spot)
+// Clicks the pixel, and then presses it twice more, the last time for longer than the half second.
+fn expect_only_one_click(tab: BrowserTab, device: Device, pixel: Pixel) {
+  click_at(tab, device, pixel)
   wait(100ms)
   after_one = seen(tab)
-  click_at(tab, device, spot)
+  click_at(tab, device, pixel)
   wait(200ms)
-  press_at(tab, device, spot)
+  press_at(tab, device, pixel)
   wait(700ms)
-  expect (spot, seen(tab)) == (spot, after_one)
+  expect (pixel, seen(tab)) == (pixel, after_one)
   release(tab, device)
   wait(100ms)
-  expect (spot, seen(tab)) == (spot, after_one)
+  expect (pixel, seen(tab)) == (pixel, after_one)
 }
 
 test "more clicks on any button of a dialog do no more than the first" {
@@ -134,16 +134,16 @@ test "more clicks outside the help do nothing to whichever control was behind it
   wait(300ms)
   help = tab.bounding_box(css("dialog[open]"))
   tab.press("escape")
-  spots = tab.bounding_boxes(css("button, canvas"))
-    .map(box => Spot { x: box.x + 10.0, y: box.y + 10.0 })
-    .filter(spot => spot.x < help.x or spot.x > help.x + help.width)
+  pixels = tab.bounding_boxes(css("button, canvas"))
+    .map(box => Pixel { x: box.x + 10.0, y: box.y + 10.0 })
+    .filter(pixel => pixel.x < help.x or pixel.x > help.x + help.width)
 
   // That's the picture, the button, the toolbar and the teeth.
-  expect spots.size >= 14
-  for spot in spots {
+  expect pixels.size >= 14
+  for pixel in pixels {
     tab.press("?")
     wait(300ms)
-    expect_only_one_click(tab, device, spot)
+    expect_only_one_click(tab, device, pixel)
     expect tab.count(css("dialog[open]")) == 0
   }
 }
@@ -183,10 +183,10 @@ test "a press after an answer is left out just if it's within half a second and 
     tab.press("r")
     tab.key_up("space")
     wait(600ms)
-    spot = middle(tab, "Stay")
-    click_at(tab, device, spot)
+    pixel = middle(tab, "Stay")
+    click_at(tab, device, pixel)
     wait(pause)
-    press_at(tab, device, Spot { x: spot.x + across, y: spot.y + down })
+    press_at(tab, device, Pixel { x: pixel.x + across, y: pixel.y + down })
     is_holding = standing(tab)[0] == "Let go to flinch"
     expect (pause, across, down, is_holding) == (pause, across, down, works)
 
@@ -200,11 +200,11 @@ test "a press works at once if a key closed the dialog, whatever was clicked jus
   set_time_limit(120s)
   (opener, closer) = each(("?", "escape"), ("r", "escape"), ("r", "enter"))
   tab = open_game(size: (1280, 720))
-  spot = middle(tab, css("canvas"))
-  click_at(tab, :mouse, spot)
+  pixel = middle(tab, css("canvas"))
+  click_at(tab, :mouse, pixel)
   tab.press(opener)
   tab.press(closer)
-  press_at(tab, :mouse, spot)
+  press_at(tab, :mouse, pixel)
   expect standing(tab) == ["Let go to flinch", "0%", "£4"]
 }
 
@@ -213,9 +213,9 @@ test "a press that's left out neither keeps up a hold nor pauses it" {
   is_canceled = each(false, true)
   tab = open_game(size: (1280, 720), has_touch: true)
   ask_to_leave_at_four_seconds(tab)
-  spot = middle(tab, "Stay")
-  click_at(tab, :finger, spot)
-  press_at(tab, :finger, spot)
+  pixel = middle(tab, "Stay")
+  click_at(tab, :finger, pixel)
+  press_at(tab, :finger, pixel)
   tab.key_down("space")
   if is_canceled { tab.cancel_touch() }
   expect standing(tab) == ["Let go to flinch", "71%", "£0"]
@@ -228,10 +228,10 @@ test "a click that leaves the dialog open doesn't count as closing it, when a ke
   tab = open_game(size: (1280, 720))
   tab.press("?")
   wait(300ms)
-  spot = middle(tab, css("dialog[open]"))  // The picture is behind this.
-  click_at(tab, :mouse, spot)
+  pixel = middle(tab, css("dialog[open]"))  // The picture is behind this.
+  click_at(tab, :mouse, pixel)
   tab.press("escape")
-  press_at(tab, :mouse, spot)
+  press_at(tab, :mouse, pixel)
   expect standing(tab) == ["Let go to flinch", "0%", "£0"]
 }
 
@@ -239,9 +239,9 @@ test "a key between the halves of a double click doesn't let the second through"
   set_time_limit(120s)
   tab = open_game(size: (1280, 720))
   ask_to_leave_at_four_seconds(tab)
-  spot = middle(tab, "Stay")
-  click_at(tab, :mouse, spot)
+  pixel = middle(tab, "Stay")
+  click_at(tab, :mouse, pixel)
   tab.press("m")
-  click_at(tab, :mouse, spot)
+  click_at(tab, :mouse, pixel)
   expect standing(tab) == ["Paused. Hold to go on", "71%", "£0"]
 }

@@ -34,7 +34,7 @@ fn hear_press(event: browser.PointerEvent) {
 }
 
 fn hear_release(event: browser.PointerEvent) {
-  // The spot has to be noted first, since the tap may close the dialog that it's on.
+  // The click has to be noted first, since the tap may close the dialog that it's on.
   double_clicks.hear_end(event)
   taps.lift(event)
 }

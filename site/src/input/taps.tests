@@ -148,16 +148,21 @@ fn expect_only_taps_count(holder: Device, targets: [Text]) {
   expect tab.texts(css("#total")) == ["£4"]
 }
 
-fn tool(number: Int) -> Text { css(".toolbar > button:nth-child({number})") }
+fn toolbar_button(number: Int) -> Text { css(".toolbar > button:nth-child({number})") }
 
 test "while a finger holds, a tap on any control counts once, and a swipe doesn't count" {
   set_time_limit(10m)
-  expect_only_taps_count(:finger, [tooth(2), tool(1), tool(2), tool(3), tool(4), "The toffee cart"])
+  expect_only_taps_count(:finger, [
+    tooth(2), toolbar_button(1), toolbar_button(2), toolbar_button(3), toolbar_button(4),
+    "The toffee cart",
+  ])
 }
 
 test "the same goes while Space or the mouse holds" {
   set_time_limit(10m)
-  expect_only_taps_count(each(Device.space, Device.mouse), [tooth(2), tool(2), tool(4)])
+  expect_only_taps_count(each(Device.space, Device.mouse), [
+    tooth(2), toolbar_button(2), toolbar_button(4),
+  ])
 }
 
 test "a finger that scrolls the page does nothing to the tooth that goes along under it" {

@@ -15,13 +15,13 @@ fn places(tab: BrowserTab, selector: Str) -> List<(Int, Int)> {
   })
 }
 
-fn flags(tab: BrowserTab) -> List<(Text, Int)> {
+fn named_marks(tab: BrowserTab) -> List<(Text, Int)> {
   found = places(tab, ".mark")
   names = tab.texts(css(".mark"))
   List.filled_by(names.size, i => (names[i], found[i].0))
 }
 
-fn count_words(tab: BrowserTab) -> Text { tab.texts(css("#countdown")).join("") }
+fn countdown(tab: BrowserTab) -> Text { tab.texts(css("#countdown")).join("") }
 
 test "at the press, the ribbon has the next three seconds" {
   set_time_limit(120s)
@@ -30,8 +30,8 @@ test "at the press, the ribbon has the next three seconds" {
   expect places(tab, ".stretch.clear") == [(0, 177), (233, 268)]
   expect places(tab, ".stretch.harmful") == [(177, 233), (268, 300)]
   expect tab.texts(css(".stretch.harmful")) == ["tools!", "lamp!"]
-  expect flags(tab) == [("Pinch", 210)] and tab.count(css(".last-chance")) == 0
-  expect count_words(tab) == "Last chance in 6.2 s"
+  expect named_marks(tab) == [("Pinch", 210)] and tab.count(css(".last-chance")) == 0
+  expect countdown(tab) == "Last chance in 6.2 s"
 }
 
 test "the ribbon slides to the last chance and the outburst, and a pause freezes it" {
@@ -50,13 +50,14 @@ test "the ribbon slides to the last chance and the outburst, and a pause freezes
     (spans, labels) = (places(tab, ".stretch"), tab.texts(css(".stretch")))
     expect spans[spans.size - 3..] == [(177, 214), (214, 232), (232, 240)]
     expect labels[labels.size - 3..] == ["£55", "drill", "£14"]
-    expect places(tab, ".last-chance") == [(214, 232)] and flags(tab) == [("Outburst £136", 240)]
-    expect count_words(tab) == "Last chance in 2.2 s"
+    expect places(tab, ".last-chance") == [(214, 232)]
+      and named_marks(tab) == [("Outburst £136", 240)]
+    expect countdown(tab) == "Last chance in 2.2 s"
   }
 
   tab.key_down("space")
   wait(2200ms)
-  expect places(tab, ".last-chance") == [(0, 12)] and count_words(tab) == "Last chance: 0.2 s left"
+  expect places(tab, ".last-chance") == [(0, 12)] and countdown(tab) == "Last chance: 0.2 s left"
   tab.key_up("space")
   expect tab.texts(css("#total")) == ["£4"] and tab.count(css(".astray")) == 0
 }
@@ -66,11 +67,11 @@ test "after the last chance, the outburst costs what it was marked" {
   tab = open_game()
   tab.click("The toffee cart")
   tab.key_down("space")
-  expect count_words(tab) == "Last chance: 1.7 s left"
+  expect countdown(tab) == "Last chance: 1.7 s left"
   expect places(tab, ".last-chance") == [(0, 166)] and places(tab, ".helpful")[0] == (71, 125)
   wait(2300ms)
-  expect count_words(tab) == "Brace yourself" and places(tab, ".stretch.clear") == [(0, 1)]
-  expect flags(tab) == [("Outburst £231", 145)]
+  expect countdown(tab) == "Brace yourself" and places(tab, ".stretch.clear") == [(0, 1)]
+  expect named_marks(tab) == [("Outburst £231", 145)]
   wait(1500ms)
   expect tab.texts(css("#total")) == ["£235"]
 }
@@ -79,12 +80,12 @@ test "between holds the ribbon is empty, and nothing moves" {
   set_time_limit(120s)
   tab = open_game()
   before = tab.bounding_boxes(css(".ribbon, .track"))
-  expect tab.count(css(".ribbon > *")) == 0 and count_words(tab) == ""
+  expect tab.count(css(".ribbon > *")) == 0 and countdown(tab) == ""
   tab.key_down("space")
   wait(500ms)
   expect tab.count(css(".ribbon > *")) > 0 and tab.bounding_boxes(css(".ribbon, .track")) == before
   tab.key_up("space")
-  expect tab.count(css(".ribbon > *")) == 0 and count_words(tab) == ""
+  expect tab.count(css(".ribbon > *")) == 0 and countdown(tab) == ""
   expect tab.bounding_boxes(css(".ribbon, .track")) == before
 }
 
@@ -138,7 +139,7 @@ test "the whole guide goes off and comes back, and the hold goes on meanwhile" {
 
     wait(if is_on { 400ms } else { 3500ms })
     expect (trail_colors(tab) != bare) == is_on and (tab.count(css(".stretch")) > 0) == is_on
-    expect count_words(tab) == if is_on { "Last chance in 2.2 s" } else { "" }
+    expect countdown(tab) == if is_on { "Last chance in 2.2 s" } else { "" }
     expect tab.is_visible("Let go to flinch") and tab.bounding_box(css(".track")) == gauge
   }
 }
@@ -154,7 +155,7 @@ test "never letting go gives each hold its own guide, and the same bill with it 
   var seen = List<(Text, List<(Text, Int)>)>()
   for pause in [10s, 9s, 1s, 500ms] {
     wait(pause)
-    seen.push((count_words(tab), flags(tab)))
+    seen.push((countdown(tab), named_marks(tab)))
   }
 
   if is_on {

@@ -6,7 +6,7 @@ import ./rules/ribbon { Mark, Stretch, ribbon_ticks }
 import ./words
 
 // It keeps its place while it's off, so that the button doesn't move from under a finger.
-pub view Preview() {
+pub view GuideView() {
   <div class="guide" class.off={not game.is_guided}>
     <p id="countdown" class.open={game.outlook?.countdown() is some(:open(_))}>
       if game.outlook is some(ahead) { {words.countdown(ahead.countdown())} }
@@ -18,7 +18,7 @@ pub view Preview() {
     >
       <b class="now">"now"</b>
       <div class="ribbon">
-        if game.outlook is some(ahead) { <Future ahead={ahead}/> }
+        if game.outlook is some(ahead) { <Strip ahead={ahead}/> }
       </div>
     </div>
   </div>
@@ -26,9 +26,9 @@ pub view Preview() {
 
 // Things are placed by their time in the hold, and the whole strip slides. Moving each one in every
 // frame took the browser several times as long.
-view Future(ahead: Outlook) {
+view Strip(ahead: Outlook) {
   <div class="strip" style.translate="{-percent(0, ahead.now)}%">
-    for stretch in ribbon.stretches(ahead) key stretch.to { <Band stretch={stretch}/> }
+    for stretch in ribbon.stretches(ahead) key stretch.to { <StretchView stretch={stretch}/> }
     if ribbon.last_chance(ahead) is some(spell) {
       <div
         class="last-chance"
@@ -37,12 +37,12 @@ view Future(ahead: Outlook) {
       ></div>
     }
     for mark in ribbon.marks(ahead) key (mark.time, mark.milestone) {
-      <Flag mark={mark} now={ahead.now}/>
+      <MarkView mark={mark} now={ahead.now}/>
     }
   </div>
 }
 
-view Band(stretch: Stretch) {
+view StretchView(stretch: Stretch) {
   live rating = stretch.headline.rating()
 
   <div
@@ -56,7 +56,7 @@ view Band(stretch: Stretch) {
 }
 
 // Its name shifts by its own share of the way along, so that it never hangs over either end.
-view Flag(mark: Mark, now: Size) {
+view MarkView(mark: Mark, now: Size) {
   <div
     class="mark"
     class.outburst={mark.milestone is :outburst(_)}
