@@ -8,6 +8,15 @@ import ./game
 // Prices and warnings are never smaller than this on the screen, however small the picture is.
 const least_text_pixels = 14.0
 
+// On an ordinary screen the picture is drawn larger than it's shown, which smooths its thin lines.
+// The figure is a matter of taste, and a larger one has more to paint.
+const least_pixel_ratio = 1.4
+
+// The canvas is never empty, which would make copying the backdrop fail, and never so large that a
+// big, dense screen has many millions of pixels to paint in each frame.
+const least_canvas_width = 300
+const greatest_canvas_width = 2100
+
 var needs_backdrop = true
 
 pub view Stage() {
@@ -53,8 +62,8 @@ fn animate(canvas: HTMLCanvasElement) {
 // Gives the canvas enough pixels to be sharp, in the room's own proportions of 5 by 3. Returns
 // true if that changed its size.
 fn fit_to_screen(canvas: HTMLCanvasElement) -> Bool {
-  wanted = F64(canvas.client_width) * max(window.device_pixel_ratio, 1.4)
-  unit = (wanted / 5.0).ceil().to_int_clamped(60, 420)
+  wanted = F64(canvas.client_width) * max(window.device_pixel_ratio, least_pixel_ratio)
+  unit = (wanted / 5.0).ceil().to_int_clamped(least_canvas_width / 5, greatest_canvas_width / 5)
   if canvas.width == 5 * unit and canvas.height == 3 * unit { return false }
   canvas.width = 5 * unit
   canvas.height = 3 * unit
