@@ -143,6 +143,7 @@ pub fn Chair.tick(edit self) -> Event? {
 
   if @is_paused { return none }
   event = step(edit @scene, edit @guide, is_held: @is_held())
+  prove if @scene.visit.phase is :over { event is some(:ended) or not @is_held() }
   if event is some(:ended) { @grips = Set() }
   event
 }

@@ -28,13 +28,12 @@ pub spec fn is_good_choice(choice: Procedure?, teeth: [Tooth], in_reach: [Tool])
 
 // Chooses among the teeth that still need work, and returns none when there aren't any.
 pub fn choose(teeth: [Tooth], in_reach: [Tool]) -> Procedure? {
-  claim (result is none) == teeth.all(tooth => tooth.is_sound())
   claim is_good_choice(result, teeth, in_reach)
 
   var best: Procedure? = none, best_priority = -1
   for position, tooth in teeth {
     invariant (best is none) == (best_priority < 0)
-    invariant (best?.tool is none) == (best_priority < 100)
+    invariant (best?.tool is none) == (best_priority < points_for_tool)
 
     treatment = tooth.needs else continue
     has_tool = in_reach.has(treatment.tool)
@@ -50,8 +49,14 @@ pub fn choose(teeth: [Tooth], in_reach: [Tool]) -> Procedure? {
 }
 
 // Having the tool counts most, then finishing what's begun, and then getting the worst over with.
+// So each is worth more than all that come after it, and a treatment is worth from 0 to 4.
+const points_for_tool = 100
+const points_for_begun = 10
+
 fn priority(treatment: Treatment, has_tool: Bool, is_begun: Bool) -> Int {
-  (if has_tool { 100 } else { 0 }) + (if is_begun { 10 } else { 0 }) + Int(treatment)
+  (if has_tool { points_for_tool } else { 0 })
+    + (if is_begun { points_for_begun } else { 0 })
+    + Int(treatment)
 }
 
 // She can turn to a tooth unless that would take her beak while she has a tool for another.

@@ -75,7 +75,13 @@ spec fn Visit.is_mended(self) -> Bool {
 // allows an outburst, and the wait for her to lean in again, after every scrap of work.
 spec fn Visit.ticks_to_go(self) -> Int {
   work = @teeth.sum(tooth => tooth.work_left())
-  last_hold = unbearable + flinch_ticks + 3
+
+  // Each round of holding and flinching has three ticks that only change the phase. One starts the
+  // hold, one starts the flinch and one ends it.
+  phase_changes = 3
+
+  // His discomfort rises by at least 1 in each tick of a hold.
+  last_hold = unbearable + flinch_ticks + phase_changes
   if work == 0 {
     return match @phase {
       :resting => last_hold
@@ -85,7 +91,8 @@ spec fn Visit.ticks_to_go(self) -> Int {
     }
   }
 
-  delay = flinch_ticks + lean_ticks + 3
+  // This is the wait from an outburst until she works again.
+  delay = flinch_ticks + lean_ticks + phase_changes
   last_hold + work * (delay + 1) + match @phase {
     :holding(ticks) => if @discomfort == unbearable { delay } else { lean_ticks - ticks }
     :flinching(ticks) => delay - 1 - ticks
@@ -161,8 +168,7 @@ fn Visit.pace(self, procedure: Procedure) -> teeth.Pace {
 
 // Asks for a tooth, or takes the request back if it's the one that was asked for.
 pub fn Visit.point_at(edit self, position: Int) {
-  // It costs nothing, loses none of her work, and changes nothing else but the request.
-  claim @bill().total == old @bill().total and identical(@teeth, old @teeth)
+  // It changes nothing but the request, so it costs nothing and loses none of her work.
   claim identical(self, Visit { ..old self, asked: @asked })
 
   // It works just between holds, and just on a tooth that needs work.
@@ -190,8 +196,12 @@ pub fn Visit.step(edit self, is_held: Bool) -> Event? {
   claim if @flinches != old @flinches { identical(@teeth, old @teeth) }
   claim if not is_held or not old @is_dentist_working() { identical(@teeth, old @teeth) }
 
-  // Holding keeps the room safe for as long as it can be borne.
+  // Holding keeps the room safe for as long as it can be borne. The two claims about flinching
+  // imply this. It stays because it's the player's side of the bargain, and would catch a change
+  // to when he flinches that was made in both the code and those claims.
   claim if is_held and old @discomfort < unbearable { identical(@room, old @room) }
+
+  // Until then, his discomfort keeps rising.
   claim if is_held and old @phase is :holding(_) and old @discomfort < unbearable {
     @discomfort > old @discomfort
   }
