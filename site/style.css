@@ -13,22 +13,68 @@ html, body {
   color: var(--ink);
 }
 
-/* The picture gets the height that the header, her remark and the controls leave in the window. */
+/* The picture gets whatever height the rest of the page leaves it. So each size that takes some is
+   named here, and the rules below and in src/ use those names. Change one, and the sums follow.
+   The layouts at the end of this file change them too. */
 main {
-  --other-height: 16.5rem;
+  --gap: 0.75rem;
+  --small-gap: 0.25rem;
+  --wide-gap: 1rem;
+  --side-margin: 1rem;
+  --frame: 3px;
+  --tab-height: 2.75rem;
+  --remark-line: 2.75rem;
+  --remark-height: var(--remark-line);
+  --ribbon-height: 2rem;
+  --above-ribbon: 0.9rem;
+  --below-ribbon: 0.4rem;
+  --bar-height: 1.5rem;
+  --button-height: 3.5rem;
+  --chart-width: 19rem;
+  --chart-gap: 1.25rem;
+
+  /* These come from Stet's look and the fonts, so they were measured. That was on a touch screen,
+     where they're largest. The last two are rounded up from 26.4rem, with the widest badges on the
+     tabs, and from 10.5, both in Liberation Serif. */
+  --tool-button: 2.75rem;
+  --touch-tab-height: 3.125rem;
+  --gauge-words: 1.43rem;
+  --tabs-width: 28rem;
+  --title-ems: 11; /* The title's width, as a multiple of its font's size. */
+
+  /* This much is left clear at the bottom of the window. It's only a margin for error. */
+  --spare: 0.45rem;
+
+  --tabs-line: max(var(--tab-height), var(--touch-tab-height));
+  --header-height: var(--tabs-line);
+  --guide-height: calc(var(--above-ribbon) + var(--ribbon-height) + var(--below-ribbon));
+  --gauge-height: calc(var(--gauge-words) + var(--small-gap) + var(--bar-height));
+  --controls-height: calc(var(--guide-height) + var(--gap) + max(var(--button-height), var(--gauge-height)));
+
+  /* That's all but the picture, from the top of the window down. */
+  --other-height: calc(
+    var(--gap) + var(--header-height)
+    + var(--gap) + 2 * var(--frame) + var(--remark-height)
+    + var(--gap) + var(--controls-height) + var(--spare)
+  );
   --picture-width: calc((100dvh - var(--other-height)) * 5 / 3);
-  --page-width: min(100vw, max(56rem, var(--picture-width) + 22.25rem));
+  --other-width: calc(2 * var(--side-margin) + var(--chart-gap) + var(--chart-width));
+
+  /* In a low window the page stops shrinking while the header still has room for its one line. */
+  --least-page-width: 56rem;
+  --page-width: min(100vw, max(var(--least-page-width), var(--picture-width) + var(--other-width)));
+
   max-width: var(--page-width);
   margin: auto;
-  padding: 0.75rem 1rem 1rem;
+  padding: var(--gap) var(--side-margin) 1rem;
 }
 
 main > header {
   display: flex;
   flex-wrap: wrap;
-  gap: 0.25rem 1rem;
+  gap: var(--small-gap) var(--wide-gap);
   align-items: center;
-  margin-bottom: 0.75rem;
+  margin-bottom: var(--gap);
 }
 
 h2 { font-family: var(--font-heading) }
@@ -55,7 +101,7 @@ dialog:has(.advice) { width: 40rem; max-width: calc(100vw - 2rem); padding-botto
   flex-direction: column;
   justify-content: center;
   gap: 0;
-  height: 2.75rem;
+  height: var(--tab-height);
   padding: 0 0.75rem;
   border: none;
   border-radius: 0.75rem;
@@ -71,19 +117,19 @@ dialog:has(.advice) { width: 40rem; max-width: calc(100vw - 2rem); padding-botto
   margin: 0;
   padding: 0;
   display: grid;
-  grid-template-columns: minmax(0, 1fr) 19rem;
-  gap: 1.25rem;
+  grid-template-columns: minmax(0, 1fr);
+  gap: var(--chart-gap);
   align-items: start;
 }
 
 .chair-side, aside {
   display: grid;
   grid-template-columns: minmax(0, 1fr);
-  gap: 0.75rem;
+  gap: var(--gap);
 }
 
 .paper, .stage, dialog {
-  border: 3px solid var(--ink);
+  border: var(--frame) solid var(--ink);
   border-radius: 1rem;
   background: var(--paper);
 }
@@ -101,7 +147,7 @@ canvas {
 .remark {
   display: grid;
   place-items: center;
-  min-height: 2.75rem;
+  min-height: var(--remark-height);
   margin: 0;
   padding: 0 0.75rem;
   border-top: 3px solid var(--ink);
@@ -123,47 +169,84 @@ canvas {
   font: bold 1.05rem var(--font-heading);
 }
 
-/* Beside the chart, the header has one line, and the title gives way to keep it so. */
+/* The layouts. Left alone, the page is one column under a header of one line. Each of these three
+   changes its own parts of that, and a phone is usually both narrow and small. */
+
+/* Wide: the chart goes beside the picture, and the title gives way to keep the header's one line. */
 @media (width >= 52rem) and (height >= 30rem) {
+  .surgery { grid-template-columns: minmax(0, 1fr) var(--chart-width) }
+
   h1 {
+    --beside-title: calc(2 * var(--side-margin) + 2 * var(--wide-gap) + var(--tabs-width) + 4 * var(--tool-button));
     overflow: hidden;
-    font-size: clamp(1.15rem, (var(--page-width) - 43rem) / 11, 1.9rem);
+    font-size: clamp(1.15rem, (var(--page-width) - var(--beside-title)) / var(--title-ems), 1.9rem);
     text-overflow: ellipsis;
   }
 }
 
-/* Above the chart, the header has two lines, and the picture shrinks by itself. */
-@media (width < 52rem) and (height >= 30rem) {
-  main { --other-height: 19.5rem }
-  [role=tablist] { order: 1; width: 100% }
-  [role=tab] { flex: 1 }
-  .chair-side > .hold-area { width: min(100%, max(17rem, var(--picture-width) + 6px)); margin-inline: auto }
-}
-
-@media (width < 36rem) {
-  main { --other-height: 27.3rem }
-  main > header { column-gap: 0 }
-  h1 { font-size: clamp(1rem, 4.6vw, 1.9rem); line-height: 1.1; white-space: normal }
-  [role=tablist] { order: 1; width: 100% }
-  [role=tab] { flex: 1; padding-inline: 0.25rem; font-size: 0.85rem }
-  [role=tab] .badge { padding-inline: 0.25rem; font-size: 0.75rem }
-  .remark { min-height: 4.5rem }
-}
-
-@media (width < 36rem) and (30rem <= height < 40rem) {
-  main { --other-height: 26.5rem }
-  .remark { min-height: 3.5rem; font-size: 0.85rem }
-}
-
+/* Narrow: the page fills the window's width. */
 @media (width < 52rem) {
-  main { padding-inline: 0.5rem }
-  .surgery { grid-template-columns: minmax(0, 1fr) }
+  main { --side-margin: 0.5rem }
+
+  /* The tabs get a line of their own, unless height is scarcer than width. */
+  @media (height >= 30rem) or (width < 36rem) {
+    main { --header-height: calc(var(--tool-button) + var(--small-gap) + var(--tabs-line)) }
+    [role=tablist] { order: 1; width: 100% }
+    [role=tab] { flex: 1 }
+  }
+
+  /* The picture shrinks by itself, though not so far that it can't be made out. */
+  @media (height >= 30rem) {
+    .chair-side > .hold-area {
+      width: min(100%, max(17rem, var(--picture-width) + 2 * var(--frame)));
+      margin-inline: auto;
+    }
+  }
 }
 
-/* On a phone that's held sideways, the button goes beside the picture. */
-@media (height < 30rem) and (orientation: landscape) {
-  h1 { font-size: 1.15rem; line-height: 1.1; white-space: normal }
-  [role=tab], .remark { font-size: 0.85rem }
-  .surgery { grid-template-columns: minmax(0, 1fr) }
-  .chair-side { grid-template-columns: min(65%, (100dvh - 8rem) * 5 / 3) 1fr; align-items: center }
+/* Small, which is a phone either way up: the words shrink, and the controls go in one column.
+   controls.css and guide_view.css have the same query, to make that column. */
+@media (width < 36rem) or (height < 30rem) {
+  main {
+    --button-height: 4.25rem;
+    --countdown-height: 1rem;
+    --controls-height: calc(
+      var(--countdown-height) + var(--small-gap) + var(--guide-height)
+      + var(--gap) + var(--gauge-height)
+      + var(--gap) + var(--button-height)
+    );
+  }
+
+  h1 { font-size: clamp(1rem, 4.6vw, 1.9rem); line-height: 1.1; white-space: normal }
+  [role=tab] { font-size: 0.85rem }
+
+  /* With this little width, the header is tighter, and her remark has room for three lines. */
+  @media (width < 36rem) {
+    main { --wide-gap: 0px; --remark-height: 4.5rem; --spare: 0.57rem }
+    [role=tab], [role=tab] .badge { padding-inline: 0.25rem }
+    [role=tab] .badge { font-size: 0.75rem }
+
+    /* On a short phone, those lines are smaller. */
+    @media (30rem <= height < 40rem) {
+      main { --remark-height: 3.5rem; --spare: 0.77rem }
+      .remark { font-size: 0.85rem }
+    }
+  }
+
+  /* Sideways, the controls go beside the picture, so they take none of its height. This allows for
+     one line of header and one of her remark, so a window that's under 36rem wide has to scroll. */
+  @media (height < 30rem) and (orientation: landscape) {
+    main {
+      --page-width: min(100vw, var(--least-page-width));
+      --spare: 0.25rem;
+      --other-height: calc(
+        var(--gap) + var(--tabs-line)
+        + var(--gap) + 2 * var(--frame) + var(--remark-line) + var(--spare)
+      );
+    }
+
+    h1 { font-size: 1.15rem }
+    .remark { font-size: 0.85rem }
+    .chair-side { grid-template-columns: min(65%, var(--picture-width)) 1fr; align-items: center }
+  }
 }

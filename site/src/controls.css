@@ -1,7 +1,7 @@
 .controls {
   display: grid;
   grid-template-columns: 1fr 1fr;
-  gap: 0.75rem 1.5rem;
+  gap: var(--gap) 1.5rem;
   align-items: center;
 }
 
@@ -16,7 +16,7 @@
 
 #hold {
   width: 100%;
-  height: 3.5rem;
+  height: var(--button-height);
   border: 3px solid var(--ink);
   border-radius: 1rem;
   box-shadow: 0 5px 0 var(--ink);
@@ -32,5 +32,5 @@
 
 @media (width < 36rem) or (height < 30rem) {
   .controls { grid-template-columns: 1fr }
-  #hold { height: 4.25rem }
+  .controls > .hold-area { order: 1 }
 }

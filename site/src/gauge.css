@@ -1,7 +1,7 @@
 .discomfort { min-width: 0 }
 
 .discomfort p {
-  margin: 0 0 0.25rem;
+  margin: 0 0 var(--small-gap);
   font-size: 1rem;
   display: flex;
   justify-content: space-between;
@@ -13,7 +13,7 @@
 #forecast, .key-hint { overflow: hidden; text-overflow: ellipsis }
 
 .track {
-  height: 1.5rem;
+  height: var(--bar-height);
   overflow: hidden;
   border: 3px solid var(--ink);
   border-radius: 1rem;
@@ -25,8 +25,4 @@
 
 @media (pointer: coarse) {
   .key-hint { display: none }
-}
-
-@media (width < 36rem) or (height < 30rem) {
-  .discomfort { order: -1 }
 }

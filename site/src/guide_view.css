@@ -11,8 +11,8 @@
 #countdown {
   display: grid;
   align-items: center;
-  height: 2rem;
-  margin: 0 0 0.4rem;
+  height: var(--ribbon-height);
+  margin: 0 0 var(--below-ribbon);
   font-size: 0.95rem;
   font-weight: bold;
   font-variant-numeric: tabular-nums;
@@ -24,8 +24,8 @@
 /* The marks' names go in the margins above and below it. */
 .timeline {
   display: flex;
-  height: 2rem;
-  margin: 0.9rem 0 0.4rem;
+  height: var(--ribbon-height);
+  margin: var(--above-ribbon) 0 var(--below-ribbon);
   padding: 3px;
   border-radius: 0.5rem 0 0 0.5rem;
   background: var(--ink);
@@ -87,6 +87,6 @@
 .outburst span { top: 100%; bottom: auto; color: #a3221d }
 
 @media (width < 36rem) or (height < 30rem) {
-  .guide { grid-template-columns: minmax(0, 1fr); order: -2 }
-  #countdown { height: 1rem; margin: 0 0 0.25rem }
+  .guide { grid-template-columns: minmax(0, 1fr) }
+  #countdown { height: var(--countdown-height); margin: 0 0 var(--small-gap) }
 }
