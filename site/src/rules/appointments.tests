@@ -74,8 +74,8 @@ fn course_of(appointment: Appointment, lets_go_at: Int) -> (Text, Int, Int) {
   (order, ticks, played.bill().total)
 }
 
-// These were recorded before a tooth could be asked for.
-test "a visit in which he never points plays as it always has" {
+// These were recorded from the game, so they fail on any change to how a visit plays.
+test "a visit in which he never points plays as it was recorded" {
   (appointment, lets_go_at, course) = each(
     (Appointment.checkup, 3000, ("27247", 3785, 78)),
     (Appointment.checkup, 7000, ("22477", 3305, 113)),
